@@ -9,9 +9,12 @@ fn with_tool(scene: fn()) {
   scenarios.run(main, autostart: false, files: files, scene)
 }
 
-test "a planet is read" with scenarios {
+test "the views are spread over the year, or are of the days that were asked for" with scenarios {
   with_tool(() => {
-    expect run_command("plain.json") == CommandResult { stdout: "Plain\n" }
+    expect run_command("plain.json").stdout.count("Day") == 8
+    expect run_command("plain.json --views 2").stdout.contains("2. Northern autumn equinox\n")
+    expect run_command("plain.json --day 90").stdout.starts_with("1. Northern summer solstice\n")
+    expect run_command("plain.json {each("-d 1 -n 2", "-d -1", "-d inf", "-n 0")}").exit_code == 2
   })
 }
 

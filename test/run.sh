@@ -20,7 +20,7 @@ expect_text() {
 
 echo '{"name": "Plain", "tilt": 30, "year": 360}' > plain.json
 expect_exit 0 "$PROGRAM" plain.json
-expect_text out Plain
+expect_text out solstice
 
 expect_exit 2 "$PROGRAM" missing
 expect_text err 'no such file or folder'

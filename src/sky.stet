@@ -1,0 +1,48 @@
+// Where everything is on a given day.
+//
+// Two sets of coordinates are used, both centered on the planet. In *space*, z is square to the
+// planet's orbit, and x points at the Sun on day 0. In *planet* coordinates, x is the same, and z
+// is the planet's axis, so the rings lie in z = 0. Everything is traced in planet coordinates.
+import math { tau }
+import vectors { vec3 }
+import ./planet { Moon, Planet, Tilt }
+
+pub type Vector = vectors.Vec3<F64>
+pub type Day = F64 where it >= 0.0 and it.is_finite(), "must be 0 or more"
+
+// Turns a direction in space into planet coordinates. It takes no day, which is what keeps the axis
+// pointing the same way all year.
+pub fn from_space(direction: Vector, tilt: Tilt) -> Vector {
+  (sine, cosine) = (tilt.to_radians().sin(), tilt.to_radians().cos())
+  vec3(
+    direction.x,
+    direction.y * cosine - direction.z * sine,
+    direction.y * sine + direction.z * cosine,
+  )
+}
+
+// How much of its current lap something has done, from 0 to 1.
+pub fn lap_fraction(day: Day, period: F64) -> F64 { day.floor_mod(period) / period }
+
+// The direction of the Sun, which is far enough away to be the same for every body.
+pub fn toward_sun(world: Planet, day: Day) -> Vector {
+  angle = tau * lap_fraction(day, world.year)
+  from_space(vec3(angle.cos(), angle.sin(), 0.0), world.tilt)
+}
+
+pub fn moon_position(moon: Moon, day: Day) -> Vector {
+  (node, inclination) = (moon.node.to_radians(), moon.inclination.to_radians())
+  at_node = vec3(node.cos(), node.sin(), 0.0)
+  at_top = vec3(-node.sin() * inclination.cos(), node.cos() * inclination.cos(), inclination.sin())
+  angle = moon.phase.to_radians() + tau * lap_fraction(day, moon.period)
+  (at_node * angle.cos() + at_top * angle.sin()) * moon.orbit
+}
+
+// Whether a unit direction lies in the plane of the equator and the rings. The allowance is for
+// rounding: the sine of 180° isn't quite 0.
+pub fn is_edge_on(direction: Vector) -> Bool { direction.z.abs() < 1e-12 }
+
+// The days of `count` views that are evenly spread over the year.
+pub fn days_around_year(world: Planet, count: Size) -> List<Day> {
+  List.filled_by(count, index => world.year * (F64(index) / F64(count)))
+}
