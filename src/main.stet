@@ -1,23 +1,55 @@
-// seasons PLANET
+// seasons PLANET --out PLATE
+//
+// Reads a planet, saves a plate of views around its year, and prints what each one shows.
 import cli
 import io
 import system
+import ./camera { Viewpoint }
 import ./captions
+import ./picture
 import ./planet { Planet }
+import ./plate
+import ./scene { Scene }
 import ./sky { Day }
 
-// Shows a ringed planet through its year.
+// The whole plate is held in memory, and this much of it takes about a minute to trace.
+const max_traced_pixels = 100_000_000
+
+// Draws a ringed planet through its year, and lists the eclipses in each view.
 data Options {
-  planet: cli.File,   // a JSON file that describes the planet
-  views: ViewCount?,  // show N days that are evenly spread over the year (default: 8)
-  days: List<Day>,    // show this day, counted from the northern spring equinox
+  planet: cli.File,                   // a JSON file that describes the planet
+  out: cli.File,                      // where to save the plate, as a PPM picture
+  views: ViewCount?,                  // show N days, evenly spread over the year (default: 8)
+  days: List<Day>,                    // show this day, counted from the northern spring equinox
+  size: picture.Side = 480,           // the width of each view
+  azimuth: planet.Angle = 40.0,       // stand this far along the Sun's path from its place on day 0
+  elevation: planet.Latitude = 35.0,  // stand this far above the planet's orbit
+  follow_sun: Bool,                   // count the azimuth from the Sun's place on each day
+  // show this far from the planet's center (default: the rings and near moons)
+  field: camera.Field?,
 } where views is none or days.is_empty(), "give --views or --day, but not both"
 
 Options is cli.Cli {
-  planet as "PLANET", views as "-n --views N", days as "-d --day DAY"
+  planet as "PLANET"
+  out as "-o --out PLATE"
+  views as "-n --views N"
+  days as "-d --day DAY"
+  size as "-s --size PIXELS"
+  azimuth as "--azimuth DEGREES"
+  elevation as "--elevation DEGREES"
+  field as "--field RADII"
 }
 
 type ViewCount = Int where 1 <= it <= 1000
+
+fn Options.viewpoint(self, world: Planet) -> Viewpoint {
+  Viewpoint {
+    azimuth: @azimuth,
+    elevation: @elevation,
+    follows_sun: @follow_sun,
+    field: @field else camera.fitting_field(world),
+  }
+}
 
 fn Options.days_to_show(self, world: Planet) -> List<Day> {
   if @days.is_empty() { sky.days_around_year(world, @views else 8) } else { @days }
@@ -33,12 +65,33 @@ fn read_planet(file: cli.File) -> Planet {
 
 fn run(options: Options) {
   world = read_planet(options.planet)
+  is_input = io.is_same_file(options.planet.path(), options.out.path()) catch e {
+    fail Failure.write_failed("{e}")
+  }
+
+  if is_input {
+    fail Failure.bad_input("the plate would overwrite the planet's file")
+  }
+
+  days = options.days_to_show(world)
+  if days.size * options.size * options.size > max_traced_pixels {
+    fail Failure.bad_input(
+      "the views can't have more than {max_traced_pixels.with_commas()} pixels in all"
+    )
+  }
+
+  viewpoint = options.viewpoint(world)
+  pictures = days.map(day => picture.render(Scene(world, viewpoint, day), options.size))
   var listing = ""
-  for index, day in options.days_to_show(world) {
+  for index, day in days {
     listing.add("{index + 1}. {captions.season(world, day)}\n  {captions.sunlight(world, day)}\n")
   }
 
-  io.write_stdout(listing) catch e { fail Failure.write_failed("{e}") }
+  io.save(options.out.path(), plate.compose(pictures, options.size).ppm()) catch e {
+    fail Failure.write_failed("{e}")
+  }
+
+  io.write_stdout(listing) catch e { fail Failure.write_failed("the list is incomplete: {e}") }
 }
 
 fn report_error(exit_code: u8, message: Str) -> u8 {

@@ -1,5 +1,7 @@
 // These tests run the real main on a simulated machine.
-import server/scenarios { CommandResult, run_command }
+import server/scenarios {
+  CommandResult, check_all_or_nothing, read_file, read_file_bytes, run_command,
+}
 
 const plain = `{"name": "Plain", "tilt": 30, "year": 360}`
 const overturned = `{"name": "Plain", "tilt": 200, "year": 360}`
@@ -9,20 +11,48 @@ fn with_tool(scene: fn()) {
   scenarios.run(main, autostart: false, files: files, scene)
 }
 
+fn draw(options: Str) -> CommandResult { run_command("plain.json -o p.ppm -s 16 {options}") }
+
 test "the views are spread over the year, or are of the days that were asked for" with scenarios {
   with_tool(() => {
-    expect run_command("plain.json").stdout.count("Day") == 8
-    expect run_command("plain.json --views 2").stdout.contains("2. Northern autumn equinox\n")
-    expect run_command("plain.json --day 90").stdout.starts_with("1. Northern summer solstice\n")
-    expect run_command("plain.json {each("-d 1 -n 2", "-d -1", "-d inf", "-n 0")}").exit_code == 2
+    expect draw("").stdout.count("Day") == 8
+    expect draw("--views 2").stdout.contains("2. Northern autumn equinox\n")
+    expect draw("--day 90").stdout.starts_with("1. Northern summer solstice\n")
+    expect draw("{each("-d 1 -n 2", "-d -1", "-d inf", "-n 0")}").exit_code == 2
   })
 }
 
 test "a missing or impossible planet is refused" with scenarios {
   with_tool(() => {
-    expect run_command("x")
+    expect run_command("x -o p.ppm")
       == CommandResult { exit_code: 2, stderr: "seasons: \"x\": no such file or folder\n" }
-    expect run_command("bad.json")
+    expect run_command("bad.json -o p.ppm")
       == CommandResult { exit_code: 2, stderr: "seasons: bad.json: \"tilt\": must be 0 to 180\n" }
+  })
+}
+
+test "a refused run leaves the files alone" with scenarios {
+  with_tool(() => {
+    expect run_command("plain.json -o ./plain.json") == CommandResult {
+      exit_code: 2,
+      stderr: "seasons: the plate would overwrite the planet's file\n",
+    }
+
+    expect run_command("plain.json -o p.ppm -s 4096").stderr.contains("100,000,000 pixels")
+    expect read_file("plain.json") == plain and read_file_bytes("p.ppm") is none
+  })
+}
+
+test "a plate that can't be saved is reported, and nothing is listed" with scenarios {
+  with_tool(() => {
+    result = run_command("plain.json -o nowhere/p.ppm -s 16 -n 1")
+    expect result.exit_code == 3 and result.stdout == ""
+  })
+}
+
+test "whatever fails, the plate is the old one or the new one" with scenarios {
+  with_tool(() => {
+    expect draw("-d 90").exit_code == 0
+    check_all_or_nothing("plain.json -o p.ppm -s 16 -d 0")
   })
 }

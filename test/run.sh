@@ -19,10 +19,11 @@ expect_text() {
 }
 
 echo '{"name": "Plain", "tilt": 30, "year": 360}' > plain.json
-expect_exit 0 "$PROGRAM" plain.json
+expect_exit 0 "$PROGRAM" plain.json -o plate.ppm
 expect_text out solstice
+[ "$(head -n 1 plate.ppm)" = P6 ]
 
-expect_exit 2 "$PROGRAM" missing
+expect_exit 2 "$PROGRAM" missing -o plate.ppm
 expect_text err 'no such file or folder'
 
 expect_exit 0 "$PROGRAM" --help

@@ -1,0 +1,68 @@
+// The colors of the globe's cloud tops.
+import colors { Color }
+import shading { Rgb, noise, smoothstep, vec2 }
+import vectors
+import ./planet { Planet }
+import ./sky { Vector }
+
+// Neighboring bands blend over this many degrees on each side of their edge.
+const blend: F32 = 1.5
+
+data Band { from: F32, to: F32, color: Rgb }
+
+pub type Clouds { base: Rgb, bands: List<Band> }
+
+// The share of each kind of light that a surface of this color gives back.
+pub fn reflectance(color: Color) -> Rgb { shading.srgb(color.rgba >> 8) }
+
+pub fn Clouds.new(world: Planet) -> Clouds {
+  // A band that reaches a pole has no edge there.
+  bands = world.bands.map(band => Band {
+    from: if band.from == -90.0 { -180.0 } else { F32(band.from) },
+    to: if band.to == 90.0 { 180.0 } else { F32(band.to) },
+    color: reflectance(band.color),
+  })
+
+  Clouds { base: reflectance(world.color), bands }
+}
+
+// The color where `normal` is straight up. Waves and streaks keep the bands from looking painted.
+pub fn Clouds.color(self, normal: Vector) -> Rgb {
+  up = normal.to_f32()
+  from_axis = up.xy().length()
+  latitude = up.z.atan2(from_axis).to_degrees()
+  waves = noise(vec2(up.x * 7.0 + latitude * 0.21, up.y * 7.0 - latitude * 0.17)) - 0.5
+  wavy = latitude + 2.0 * waves * from_axis
+
+  var color = @base
+  for band in @bands {
+    if band.from - blend < wavy < band.to + blend {
+      cover =
+        smoothstep(-blend, blend, wavy - band.from) - smoothstep(-blend, blend, wavy - band.to)
+      color = color.mix(band.color, cover)
+    }
+  }
+
+  color * (0.86 + 0.14 * noise(vec2(wavy * 0.4, up.x + up.y * 0.6)))
+}
+
+test "a band colors its own latitudes, and a later one covers it" {
+  clouds = Clouds(Planet {
+    name: "P",
+    tilt: 0.0,
+    year: 1.0,
+    color: colors.rgb(0, 0, 255),
+    bands: [
+      planet.Band { from: 20.0, to: 90.0, color: colors.rgb(255, 0, 0) },
+      planet.Band { from: 40.0, to: 50.0, color: colors.rgb(0, 255, 0) },
+    ],
+  })
+
+  at = [-30.0, 15.0, 25.0, 45.0, 90.0].map(latitude => {
+    clouds.color(vectors.vec3(latitude.to_radians().cos(), 0.0, latitude.to_radians().sin()))
+  })
+
+  expect at.map(color => color.b > 0.8) == [true, true, false, false, false]
+  expect at.map(color => color.r > 0.8) == [false, false, true, false, true]
+  expect at.map(color => color.g > 0.8) == [false, false, false, true, false]
+}

@@ -1,0 +1,33 @@
+// One square view of a scene.
+import parallel
+import shading
+import ./canvas { Pixel }
+import ./scene { Scene }
+
+// Each pixel is sampled on a Fibonacci lattice, which is evenly spread in every direction.
+const sample_count = 13
+const lattice_step = 8
+
+pub type Side = Int where 16 <= it <= 4096
+
+pub type Picture {
+  pub readonly side: Side,
+  pub readonly pixels: List<Pixel>,  // row by row, from the top
+}
+
+pub fn render(view: Scene, side: Side) -> Picture {
+  pixels = parallel.filled_by(side * side, at => expose(view, side, at % side, at / side))
+  Picture { side, pixels }
+}
+
+fn expose(view: Scene, side: Side, column: Int, row: Int) -> Pixel {
+  pixel_width = 2.0 * view.field / F64(side)
+  var light = shading.black
+  for sample in 0..sample_count {
+    across = F64(column) + (F64(sample) + 0.5) / F64(sample_count)
+    down = F64(row) + (F64(sample * lattice_step % sample_count) + 0.5) / F64(sample_count)
+    light += view.trace(across * pixel_width - view.field, view.field - down * pixel_width)
+  }
+
+  Pixel.of(light / F32(sample_count))
+}

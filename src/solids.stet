@@ -1,0 +1,41 @@
+// The bodies that stop all light: the globe and the moons.
+import vectors { vec3 }
+import ./planet { Planet }
+import ./sky { Vector }
+
+// A ball that may be flattened along the planet's axis.
+pub data Solid {
+  center: Vector,
+  radius: F64,
+  stretch: F64,  // what heights are multiplied by to make it a sphere
+}
+
+pub fn globe(world: Planet) -> Solid {
+  Solid { center: Vector.zero(), radius: 1.0, stretch: 1.0 / (1.0 - world.flattening) }
+}
+
+fn Solid.stretched(self, v: Vector) -> Vector { vec3(v.x, v.y, v.z * @stretch) }
+
+// How far from `point`, along a unit direction, the line through it leaves this body. That's
+// negative if the body is behind the point, and none if the line misses it.
+pub fn Solid.exit(self, point: Vector, direction: Vector) -> F64? {
+  (offset, step) = (@stretched(point - @center), @stretched(direction))
+
+  // Working from the closest approach stays accurate for a small moon that's far away.
+  closest = -offset.dot(step) / step.length_squared()
+  room = @radius * @radius - (offset + step * closest).length_squared()
+  if room > 0.0 { closest + (room / step.length_squared()).sqrt() } else { none }
+}
+
+// Which way is up, at a point on its surface.
+pub fn Solid.normal(self, point: Vector) -> Vector {
+  @stretched(@stretched(point - @center)).normalize_or_zero()
+}
+
+test "a flattened globe is shorter from pole to pole" {
+  solid = globe(Planet { name: "P", tilt: 0.0, year: 1.0, flattening: 0.5 })
+  (east, north) = (vec3(1.0, 0.0, 0.0), vec3(0.0, 0.0, 1.0))
+  expect solid.exit(Vector.zero(), east) == 1.0 and solid.exit(Vector.zero(), north) == 0.5
+  expect solid.exit(east * 3.0, east) == -2.0
+  expect solid.exit(north * 0.6, east) is none
+}
