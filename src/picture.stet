@@ -8,6 +8,9 @@ import ./scene { Scene }
 const sample_count = 13
 const lattice_step = 8
 
+// In pixels. It's a little more than the samples are apart, so nothing slips between them.
+const beam_width = 4.0 / 13.0
+
 pub type Side = Int where 16 <= it <= 4096
 
 pub type Picture {
@@ -26,7 +29,8 @@ fn expose(view: Scene, side: Side, column: Int, row: Int) -> Pixel {
   for sample in 0..sample_count {
     across = F64(column) + (F64(sample) + 0.5) / F64(sample_count)
     down = F64(row) + (F64(sample * lattice_step % sample_count) + 0.5) / F64(sample_count)
-    light += view.trace(across * pixel_width - view.field, view.field - down * pixel_width)
+    (x, y) = (across * pixel_width - view.field, view.field - down * pixel_width)
+    light += view.trace(x, y, beam_width * pixel_width)
   }
 
   Pixel.of(light / F32(sample_count))

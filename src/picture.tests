@@ -1,5 +1,5 @@
 import ./camera { Viewpoint }
-import ./planet { Planet }
+import ./planet { Planet, Ring }
 
 const upright = Planet { name: "P", tilt: 0.0, year: 360.0 }
 
@@ -28,4 +28,59 @@ test "the side that faces the Sun is lit, and the other is dim but not black" {
 
   autumn = view_from(upright, -90.0, 0.0, day: 180.0)
   expect autumn.green(24, 30) > 140 and 0 < autumn.green(36, 30) < 40
+}
+
+fn ringed(tilt: F64, opacity: F64) -> Planet {
+  Planet { ..upright, tilt, rings: [Ring { inner: 1.4, outer: 2.6, opacity }] }
+}
+
+test "the globe's shadow falls on the rings, away from the Sun" {
+  // At midsummer, from above, the Sun is to the right.
+  view = view_from(ringed(20.0, 0.8), 0.0, 90.0, day: 90.0)
+  expect view.green(48, 30) > 110 and view.green(30, 12) > 110 and 0 < view.green(12, 30) < 40
+}
+
+test "the rings' shadow falls on the winter hemisphere, and is darker for a denser ring" {
+  // From the equator's plane the rings are out of sight, but their shadow isn't.
+  [bare, thin, dense] = [0.0, 0.2, 0.9].map(opacity => {
+    view_from(ringed(20.0, opacity), 90.0, -20.0, day: 90.0)
+  }) else panic("three views")
+
+  expect bare.green(30, 33) > thin.green(30, 33) > dense.green(30, 33)
+  expect bare.pixels[..30 * 60] == dense.pixels[..30 * 60]
+}
+
+test "the globe shows through a thin ring, and hides the far side of a dense one" {
+  (bare, dense) = (view_from(upright, 0.0, 15.0), view_from(ringed(0.0, 1.0), 0.0, 15.0))
+  expect bare.green(30, 35) > view_from(ringed(0.0, 0.2), 0.0, 15.0).green(30, 35) > 100
+  expect dense.green(30, 35) < 40 and dense.green(30, 25) == bare.green(30, 25)
+}
+
+test "edge-on rings leave exactly the picture of a planet with clear ones" (degrees: u8) {
+  tilt = F64(degrees % 181)
+
+  // These look along the line where the equator meets the orbit, and square to that line.
+  (azimuth, elevation) =
+    each((0.0, 0.0), (180.0, 0.0), (90.0, if tilt <= 90.0 { -tilt } else { 180.0 - tilt }))
+  day = each(0.0, 180.0)
+  view = view_from(ringed(tilt, 1.0), azimuth, elevation, day)
+  expect view.pixels == view_from(Planet { ..upright, tilt }, azimuth, elevation, day).pixels
+  expect view.extent() == (20, 20)
+}
+
+test "edge-on rings leave the sky black when the Sun lights them" {
+  view = view_from(ringed(each(30.0, 45.0, 90.0, 98.0), 1.0), each(0.0, 180.0), 0.0, day: 70.0)
+  expect view.extent() == (20, 20)
+}
+
+test "nearly closed rings are an unbroken line, and not a row of dots" {
+  view = view_from(ringed(each(10.0, 26.7, 45.0), 1.0), each(0.05, 0.2, 1.0), 0.0, day: 90.0)
+  columns = List.filled_by(60, x => List.filled_by(60, y => view.green(x, y)).max() else 0)
+
+  // The sunlit arm is on the right.
+  tip = columns.find_last_where(level => level > 0) else panic("a blank picture")
+  expect tip > 45 and columns[30..tip].all(level => level > 0)
+
+  // The other arm ends in the globe's shadow, and fades until it rounds to black.
+  for x in 1..30 { expect columns[x] > 0 or columns[x - 1] <= 1 }
 }

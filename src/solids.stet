@@ -27,6 +27,10 @@ pub fn Solid.exit(self, point: Vector, direction: Vector) -> F64? {
   if room > 0.0 { closest + (room / step.length_squared()).sqrt() } else { none }
 }
 
+pub fn Solid.shades(self, point: Vector, toward_sun: Vector) -> Bool {
+  @exit(point, toward_sun) is some(distance) and distance > 0.0
+}
+
 // Which way is up, at a point on its surface.
 pub fn Solid.normal(self, point: Vector) -> Vector {
   @stretched(@stretched(point - @center)).normalize_or_zero()

@@ -1,0 +1,57 @@
+type Degrees = Int where 1 <= it <= 90
+type Percent = Int where 0 <= it <= 100
+
+fn raised(degrees: Int) -> Vector {
+  vec3(F64(degrees).to_radians().cos(), 0.0, F64(degrees).to_radians().sin())
+}
+
+expect face(raised(20), raised(50)) == :lit and face(raised(-20), raised(-50)) == :lit
+expect face(raised(20), raised(-50)) == :unlit
+expect face(raised(180), raised(each(0, 50))) == :edge_on
+expect face(raised(20), raised(180)) == :edge_to_sun
+
+test "the unlit face is never brighter than the lit one" (
+  percent: Percent,
+  view: Degrees,
+  sun: Degrees,
+) {
+  opacity = F64(percent) / 100.0
+  lit = brightness(opacity, raised(view), raised(sun))
+  expect 0.0 <= brightness(opacity, raised(view), raised(-sun)) <= lit <= 1.0
+}
+
+test "a dense ring is the brighter on the lit face, and the darker on the unlit one" {
+  (view, sun) = (raised(30), raised(each(20, 30, 60)))
+  expect brightness(0.95, view, sun) > brightness(0.3, view, sun)
+  expect brightness(0.95, -view, sun) < brightness(0.3, -view, sun)
+  expect brightness(1.0, -view, sun) == 0.0 and brightness(0.0, each(view, -view), sun) == 0.0
+}
+
+test "the unlit face doesn't jump where the viewer and the Sun are at the same angle" {
+  near = vec3(0.866, 0.0, -0.50001)
+  expect brightness(0.4, raised(30), raised(-30)).is_near(brightness(0.4, raised(30), near), 1e-4)
+}
+
+fn crossings(direction: Vector, point: Vector, width: F64) -> List<Crossing> {
+  slant = Slant.of([Ring { inner: 2.0, outer: 3.0, opacity: 0.5 }], direction) else panic("edge-on")
+  var found = List<Crossing>()
+  slant.each_crossing(point, width, crossing => found.push(crossing))
+  found
+}
+
+test "slanting light is stopped more than light that comes squarely" {
+  (degrees, stops) = each((90, 0.5), (30, 0.75), (-30, 0.75))
+  on_ring = vec3(1.5, 2.0, 0.0)
+  [crossing] =
+    crossings(raised(degrees), on_ring + raised(degrees) * 4.0, 0.01) else panic("not one")
+  expect crossing.stops.is_near(stops, 1e-9) and crossing.share.is_near(1.0, 1e-9)
+  expect (crossing.point - on_ring).length() < 1e-9
+}
+
+test "a beam along nearly closed rings meets their near and far sides, with a small share each" {
+  found = crossings(vec3(1.0, 0.0, 1e-4), Vector.zero(), 0.01)
+  expect found.all(crossing => 2.0 < crossing.point.x.abs() < 3.0)
+  side = each(-1.0, 1.0)
+  shares = found.filter(crossing => crossing.point.x.sign() == side).map(crossing => crossing.share)
+  expect shares.sum().is_near(0.01, 1e-9)
+}
