@@ -1,5 +1,5 @@
 import ./camera { Viewpoint }
-import ./planet { Planet, Ring }
+import ./planet { Moon, Planet, Ring }
 
 const upright = Planet { name: "P", tilt: 0.0, year: 360.0 }
 
@@ -56,7 +56,7 @@ test "the globe shows through a thin ring, and hides the far side of a dense one
   expect dense.green(30, 35) < 40 and dense.green(30, 25) == bare.green(30, 25)
 }
 
-test "edge-on rings leave exactly the picture of a planet with clear ones" (degrees: u8) {
+test "at an equinox, edge-on rings leave exactly the picture of a planet with none" (degrees: u8) {
   tilt = F64(degrees % 181)
 
   // These look along the line where the equator meets the orbit, and square to that line.
@@ -83,4 +83,29 @@ test "nearly closed rings are an unbroken line, and not a row of dots" {
 
   // The other arm ends in the globe's shadow, and fades until it rounds to black.
   for x in 1..30 { expect columns[x] > 0 or columns[x - 1] <= 1 }
+}
+
+// On day 0, a moon whose phase is 0 is between the planet and the Sun.
+fn moon(orbit: F64, phase: F64, radius: F64 = 0.3) -> Moon {
+  Moon { name: "{orbit} {phase}", radius, orbit, period: 360.0, phase }
+}
+
+fn with_moons(moons: List<Moon>) -> Planet { Planet { ..upright, moons } }
+
+test "a moon is drawn in front of the globe, and hidden behind it" {
+  bare = view_from(upright, 90.0, 0.0)
+  expect view_from(with_moons([moon(2.0, 90.0)]), 90.0, 0.0).pixels != bare.pixels
+  expect view_from(with_moons([moon(2.0, -90.0)]), 90.0, 0.0).pixels == bare.pixels
+}
+
+test "a moon's shadow falls on the globe" {
+  expect view_from(upright, 0.0, 45.0).green(30, 37) > 150
+  expect view_from(with_moons([moon(9.0, 0.0)]), 0.0, 45.0).green(30, 37) < 40
+}
+
+test "a moon goes dark in the shadow of the globe, or of another moon" {
+  // From above, with the Sun at the bottom. These pixels are on the moon's sunward side.
+  expect view_from(with_moons([moon(2.0, 180.0)]), 0.0, 90.0).green(30, 11) < 40
+  expect view_from(with_moons([moon(2.0, 0.0)]), 0.0, 90.0).green(30, 51) > 100
+  expect view_from(with_moons([moon(2.0, 0.0), moon(9.0, 0.0)]), 0.0, 90.0).green(30, 51) < 40
 }

@@ -5,7 +5,7 @@ import ./clouds { Clouds }
 import ./planet { Planet }
 import ./rings { Look, Slant }
 import ./sky { Day, Vector }
-import ./solids { Solid }
+import ./solids { Body, Solid }
 
 // A faint light from the viewer, so that the night side stands out from the sky. It casts no
 // shadows.
@@ -15,8 +15,9 @@ pub type Scene {
   pub readonly camera: Camera,
   pub readonly field: Field,
   pub readonly toward_sun: Vector,
-  globe: Solid,
+  solids: List<Solid>,
   clouds: Clouds,
+  moon_colors: List<Rgb>,
   ring_looks: List<Look>,
   rings_from_viewer: Slant?,
   rings_from_sun: Slant?,
@@ -29,38 +30,65 @@ pub fn Scene.new(world: Planet, viewpoint: Viewpoint, day: Day) -> Scene {
     camera: eye,
     field: viewpoint.field,
     toward_sun,
-    globe: solids.globe(world),
+    solids: solids.on_day(world, day),
     clouds: Clouds(world),
+    moon_colors: world.moons.map(moon => clouds.reflectance(moon.color)),
     ring_looks: world.rings.map(ring => Look(ring, eye.toward_viewer, toward_sun)),
     rings_from_viewer: Slant.of(world.rings, eye.toward_viewer),
     rings_from_sun: Slant.of(world.rings, toward_sun),
   }
 }
 
+// Where a line of sight ends on a solid body. `depth` is toward the viewer from the planet's
+// center.
+data Hit { solid: Solid, depth: F64 }
+
 // The light that comes along one narrow beam, `x` right of and `y` above the middle of the view.
 pub fn Scene.trace(self, x: F64, y: F64, width: F64) -> Rgb {
   start = @camera.right * x + @camera.up * y
-  depth = @globe.exit(start, @camera.toward_viewer)
+  hit = @nearest_hit(start)
   var light = shading.black, unhidden = 1.0
   if @rings_from_viewer is some(slant) {
     slant.each_crossing(start, width, crossing => {
-      if depth is some(front) and crossing.point.dot(@camera.toward_viewer) <= front { return }
+      if hit is some(front) and crossing.point.dot(@camera.toward_viewer) <= front.depth { return }
 
       look = @ring_looks[crossing.ring]
       color = look.color_at(crossing.point) * F32(crossing.share)
       light += color * fill_light * F32(crossing.stops)
-      if not @globe.shades(crossing.point, @toward_sun) { light += color * look.brightness }
+      light += color * look.brightness * @sunlight(:rings, crossing.point, width)
       unhidden -= crossing.share * crossing.stops
     })
   }
 
-  front = depth else return light
-  point = start + @camera.toward_viewer * front
-  normal = @globe.normal(point)
-  color = @clouds.color(normal) * F32(unhidden)
+  Hit { solid, depth } = hit else return light
+  point = start + @camera.toward_viewer * depth
+  normal = solid.normal(point)
+  surface = if solid.body is :moon(index) { @moon_colors[index] } else { @clouds.color(normal) }
+  color = surface * F32(unhidden)
   light += color * fill_light * F32(0.5 + 0.5 * normal.dot(@camera.toward_viewer))
-  sunlit = max(normal.dot(@toward_sun), 0.0) * (1.0 - @stopped_by_rings(point, width))
-  light + color * F32(sunlit)
+  sun_height = normal.dot(@toward_sun)
+  if sun_height > 0.0 {
+    light += color * F32(sun_height) * @sunlight(solid.body, point, width)
+  }
+
+  light
+}
+
+fn Scene.nearest_hit(self, start: Vector) -> Hit? {
+  var nearest: Hit? = none
+  for solid in @solids {
+    depth = solid.exit(start, @camera.toward_viewer) else continue
+    if nearest is some(other) and depth <= other.depth { continue }
+    nearest = Hit { solid, depth }
+  }
+
+  nearest
+}
+
+// The share of the sunlight that reaches a point on a body, past all of the others.
+fn Scene.sunlight(self, body: Body, point: Vector, width: F64) -> F32 {
+  if @solids.any(solid => solid.body != body and solid.shades(point, @toward_sun)) { return 0.0 }
+  if body is :rings { 1.0 } else { F32(1.0 - @stopped_by_rings(point, width)) }
 }
 
 // The share of the sunlight on its way to a point that the rings stop.

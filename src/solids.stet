@@ -1,17 +1,37 @@
 // The bodies that stop all light: the globe and the moons.
 import vectors { vec3 }
 import ./planet { Planet }
-import ./sky { Vector }
+import ./sky { Day, Vector }
+
+// Anything that casts a shadow or can be in one. A moon goes by its place in the planet's list.
+pub type Body = globe | rings | moon(Size)
 
 // A ball that may be flattened along the planet's axis.
 pub data Solid {
+  body: Body,
   center: Vector,
   radius: F64,
   stretch: F64,  // what heights are multiplied by to make it a sphere
 }
 
-pub fn globe(world: Planet) -> Solid {
-  Solid { center: Vector.zero(), radius: 1.0, stretch: 1.0 / (1.0 - world.flattening) }
+fn globe(world: Planet) -> Solid {
+  Solid {
+    body: :globe,
+    center: Vector.zero(),
+    radius: 1.0,
+    stretch: 1.0 / (1.0 - world.flattening),
+  }
+}
+
+// The globe, and then the moons from the largest to the smallest.
+pub fn on_day(world: Planet, day: Day) -> List<Solid> {
+  var all: List<Solid> = [globe(world)]
+  for index, moon in world.moons {
+    center = sky.moon_position(moon, day)
+    all.push(Solid { body: :moon(index), center, radius: moon.radius, stretch: 1.0 })
+  }
+
+  all.sorted_by(solid => -solid.radius)
 }
 
 fn Solid.stretched(self, v: Vector) -> Vector { vec3(v.x, v.y, v.z * @stretch) }
