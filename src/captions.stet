@@ -1,6 +1,69 @@
 // The words that go with a view.
+import ./eclipses { Eclipse, Sighting }
 import ./planet { Planet }
+import ./rings { Face }
+import ./scene { Scene }
 import ./sky { Day }
+import ./solids { Body }
+
+pub data Caption { title: Text, facts: List<Text>, eclipses: List<Text> }
+
+// `index` counts the views from 0.
+pub fn Caption.new(
+  index: Size,
+  world: Planet,
+  day: Day,
+  view: Scene,
+  sightings: [Sighting],
+) -> Caption {
+  var facts: List<Text> = [sunlight(world, day)]
+  if not world.rings.is_empty() {
+    facts.push(describe_face(rings.face(view.camera.toward_viewer, view.toward_sun)))
+  }
+
+  if sightings.is_empty() { facts.push("No eclipse is visible") }
+
+  ordered =
+    sightings.sorted_by(sighting => (not involves_moon(sighting.eclipse), -sighting.pixel_count))
+  Caption {
+    title: "{index + 1}. {season(world, day)}",
+    facts,
+    eclipses: ordered.map(sighting => describe_sighting(world, sighting)),
+  }
+}
+
+// The caption as it's printed.
+pub fn Caption.listing(self) -> Text {
+  var text = "{@title}\n"
+  for fact in @facts { text.add("  {fact}\n") }
+  for eclipse in @eclipses { text.add("  Eclipse: {eclipse}\n") }
+  text
+}
+
+table describe_face(face: Face) -> Str {
+  :lit         => "Rings: lit face"
+  :unlit       => "Rings: unlit face"
+  :edge_on     => "Rings: edge-on, so out of sight"
+  :edge_to_sun => "Rings: edge-on to the Sun, so dark"
+}
+
+fn involves_moon(eclipse: Eclipse) -> Bool {
+  eclipse.caster is :moon(_) or eclipse.receiver is :moon(_)
+}
+
+fn describe_sighting(world: Planet, sighting: Sighting) -> Text {
+  Eclipse { caster, receiver } = sighting.eclipse
+  size = sighting.pixel_count.with_noun("pixel", "pixels")
+  "shadow of {name(world, caster)} on {name(world, receiver)} ({size})"
+}
+
+fn name(world: Planet, body: Body) -> Str {
+  match body {
+    :globe => "the globe"
+    :rings => "the rings"
+    :moon(index) => world.moons[index].name
+  }
+}
 
 const turning_points: [Str; 4] = [
   "Northern spring equinox",
@@ -16,7 +79,7 @@ const seasons: [Str; 4] = [
   "Northern winter",
 ]
 
-pub fn season(world: Planet, day: Day) -> Str {
+fn season(world: Planet, day: Day) -> Str {
   if world.tilt == 0.0 or world.tilt == 180.0 { return "No seasons" }
 
   quarters = 4.0 * sky.lap_fraction(day, world.year)
@@ -27,7 +90,7 @@ pub fn season(world: Planet, day: Day) -> Str {
 }
 
 // Says where the Sun is overhead, and where it doesn't set.
-pub fn sunlight(world: Planet, day: Day) -> Text {
+fn sunlight(world: Planet, day: Day) -> Text {
   sun = sky.toward_sun(world, day)
   if sky.is_edge_on(sun) { return "Day {number(day)}: Sun over the equator" }
 

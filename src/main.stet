@@ -81,10 +81,12 @@ fn run(options: Options) {
   }
 
   viewpoint = options.viewpoint(world)
-  pictures = days.map(day => picture.render(Scene(world, viewpoint, day), options.size))
-  var listing = ""
+  var pictures = List<picture.Picture>(), listing = ""
   for index, day in days {
-    listing.add("{index + 1}. {captions.season(world, day)}\n  {captions.sunlight(world, day)}\n")
+    view = Scene(world, viewpoint, day)
+    drawn = picture.render(view, options.size)
+    listing.add(captions.Caption(index, world, day, view, drawn.sightings).listing())
+    pictures.push(drawn)
   }
 
   io.save(options.out.path(), plate.compose(pictures, options.size).ppm()) catch e {

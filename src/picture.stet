@@ -1,7 +1,7 @@
 // One square view of a scene.
 import parallel
-import shading
 import ./canvas { Pixel }
+import ./eclipses { Exposure, Sighting, Spot }
 import ./scene { Scene }
 
 // Each pixel is sampled on a Fibonacci lattice, which is evenly spread in every direction.
@@ -16,22 +16,23 @@ pub type Side = Int where 16 <= it <= 4096
 pub type Picture {
   pub readonly side: Side,
   pub readonly pixels: List<Pixel>,  // row by row, from the top
+  pub readonly sightings: List<Sighting>,
 }
 
 pub fn render(view: Scene, side: Side) -> Picture {
-  pixels = parallel.filled_by(side * side, at => expose(view, side, at % side, at / side))
-  Picture { side, pixels }
+  spots = parallel.filled_by(side * side, at => expose(view, side, at % side, at / side))
+  Picture { side, pixels: spots.map(spot => spot.pixel), sightings: eclipses.sightings(spots) }
 }
 
-fn expose(view: Scene, side: Side, column: Int, row: Int) -> Pixel {
+fn expose(view: Scene, side: Side, column: Int, row: Int) -> Spot {
   pixel_width = 2.0 * view.field / F64(side)
-  var light = shading.black
+  var exposure = Exposure()
   for sample in 0..sample_count {
     across = F64(column) + (F64(sample) + 0.5) / F64(sample_count)
     down = F64(row) + (F64(sample * lattice_step % sample_count) + 0.5) / F64(sample_count)
     (x, y) = (across * pixel_width - view.field, view.field - down * pixel_width)
-    light += view.trace(x, y, beam_width * pixel_width)
+    view.trace(x, y, beam_width * pixel_width, edit exposure)
   }
 
-  Pixel.of(light / F32(sample_count))
+  exposure.develop(1.0 / F32(sample_count))
 }

@@ -1,5 +1,6 @@
 import ./camera { Viewpoint }
 import ./planet { Moon, Planet, Ring }
+import ./solids { Body }
 
 const upright = Planet { name: "P", tilt: 0.0, year: 360.0 }
 
@@ -108,4 +109,64 @@ test "a moon goes dark in the shadow of the globe, or of another moon" {
   expect view_from(with_moons([moon(2.0, 180.0)]), 0.0, 90.0).green(30, 11) < 40
   expect view_from(with_moons([moon(2.0, 0.0)]), 0.0, 90.0).green(30, 51) > 100
   expect view_from(with_moons([moon(2.0, 0.0), moon(9.0, 0.0)]), 0.0, 90.0).green(30, 51) < 40
+}
+
+// Each eclipse that's listed, as its caster and its receiver.
+fn Picture.listed(self) -> Set<(Body, Body)> {
+  Set.of(@sightings.map(sighting => (sighting.eclipse.caster, sighting.eclipse.receiver)))
+}
+
+fn only(pairs: [(Body, Body)]) -> Set<(Body, Body)> { Set.of(pairs) }
+
+test "an eclipse is listed from where it can be seen, and not from the other side" {
+  world = with_moons([moon(9.0, 0.0)])
+  expect view_from(world, 40.0, 20.0).listed() == only([(:moon(0), :globe)])
+  expect view_from(world, 140.0, 20.0).listed() == only([])
+}
+
+test "an eclipse isn't listed if the moon hides its own shadow, or the moon is out of the view" {
+  expect view_from(with_moons([moon(9.0, 0.0)]), 0.0, 0.0).listed() == only([])
+  expect view_from(with_moons([moon(2.0, 180.0)]), 0.0, 90.0).listed() == only([(:globe, :moon(0))])
+  expect view_from(with_moons([moon(9.0, 180.0)]), 0.0, 90.0).listed() == only([])
+}
+
+test "an eclipse is listed through a thin ring, but not behind an opaque one" {
+  (opacity, is_seen) = each((0.3, true), (1.0, false))
+
+  // The shadow falls south of the equator, where the rings pass in front of the globe.
+  south = Moon { ..moon(9.0, -2.5, radius: 0.1), inclination: 90.0 }
+  expect view_from(Planet { ..ringed(0.0, opacity), moons: [south] }, 0.0, 25.0)
+      .listed()
+      .has((:moon(0), :globe))
+    == is_seen
+}
+
+test "a shadow that's lost in a larger one isn't listed" {
+  behind = with_moons([moon(1.8, 180.0), moon(2.6, 180.0)])
+  expect view_from(behind, 0.0, 90.0).listed() == only([(:globe, :moon(0)), (:globe, :moon(1))])
+
+  ahead = with_moons([moon(20.0, 0.0, radius: 0.1), moon(9.0, 0.0)])
+  expect view_from(ahead, 40.0, 20.0).listed() == only([(:moon(1), :globe)])
+}
+
+test "rings cast no shadow at an equinox, and clear rings never do" {
+  expect view_from(ringed(20.0, 0.8), 40.0, 0.0, day: 90.0).listed()
+    == only([(:rings, :globe), (:globe, :rings)])
+  expect view_from(ringed(20.0, 0.8), 40.0, 0.0, day: each(0.0, 180.0)).listed() == only([])
+  expect view_from(ringed(20.0, 0.0), 40.0, 0.0, day: 90.0).listed() == only([])
+}
+
+// The moon is out of the view, so its shadow is all that it changes.
+test "a far moon's eclipse is listed with just the pixels that the moon changes" (
+  azimuth: u8,
+  elevation: i8,
+  offset: i8,
+  thousandths: u8,
+) {
+  far = moon(1000.0, F64(offset) / 2000.0, radius: (F64(thousandths) + 1.0) / 1000.0)
+  (around, above) = (F64(azimuth) + 1.0, F64(elevation) / 2.0)
+  (bare, view) = (view_from(upright, around, above), view_from(with_moons([far]), around, above))
+  changed = List.filled_by(3600, at => at).count(at => bare.pixels[at] != view.pixels[at])
+  expect view.sightings.map(sighting => sighting.pixel_count)
+    == if changed == 0 { [] } else { [changed] }
 }

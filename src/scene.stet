@@ -2,6 +2,7 @@
 import shading { Rgb }
 import ./camera { Camera, Field, Viewpoint }
 import ./clouds { Clouds }
+import ./eclipses { Eclipse, Exposure }
 import ./planet { Planet }
 import ./rings { Look, Slant }
 import ./sky { Day, Vector }
@@ -43,35 +44,33 @@ pub fn Scene.new(world: Planet, viewpoint: Viewpoint, day: Day) -> Scene {
 // center.
 data Hit { solid: Solid, depth: F64 }
 
-// The light that comes along one narrow beam, `x` right of and `y` above the middle of the view.
-pub fn Scene.trace(self, x: F64, y: F64, width: F64) -> Rgb {
+// Gathers the light along one narrow beam, `x` right of and `y` above the middle of the view.
+pub fn Scene.trace(self, x: F64, y: F64, width: F64, edit exposure: Exposure) {
   start = @camera.right * x + @camera.up * y
   hit = @nearest_hit(start)
-  var light = shading.black, unhidden = 1.0
+  var unhidden = 1.0
   if @rings_from_viewer is some(slant) {
     slant.each_crossing(start, width, crossing => {
       if hit is some(front) and crossing.point.dot(@camera.toward_viewer) <= front.depth { return }
 
       look = @ring_looks[crossing.ring]
       color = look.color_at(crossing.point) * F32(crossing.share)
-      light += color * fill_light * F32(crossing.stops)
-      light += color * look.brightness * @sunlight(:rings, crossing.point, width)
+      exposure.add(color * fill_light * F32(crossing.stops))
+      @add_sunlight(color * look.brightness, :rings, crossing.point, width, edit exposure)
       unhidden -= crossing.share * crossing.stops
     })
   }
 
-  Hit { solid, depth } = hit else return light
+  Hit { solid, depth } = hit else return
   point = start + @camera.toward_viewer * depth
   normal = solid.normal(point)
   surface = if solid.body is :moon(index) { @moon_colors[index] } else { @clouds.color(normal) }
   color = surface * F32(unhidden)
-  light += color * fill_light * F32(0.5 + 0.5 * normal.dot(@camera.toward_viewer))
+  exposure.add(color * fill_light * F32(0.5 + 0.5 * normal.dot(@camera.toward_viewer)))
   sun_height = normal.dot(@toward_sun)
   if sun_height > 0.0 {
-    light += color * F32(sun_height) * @sunlight(solid.body, point, width)
+    @add_sunlight(color * F32(sun_height), solid.body, point, width, edit exposure)
   }
-
-  light
 }
 
 fn Scene.nearest_hit(self, start: Vector) -> Hit? {
@@ -85,10 +84,32 @@ fn Scene.nearest_hit(self, start: Vector) -> Hit? {
   nearest
 }
 
-// The share of the sunlight that reaches a point on a body, past all of the others.
-fn Scene.sunlight(self, body: Body, point: Vector, width: F64) -> F32 {
-  if @solids.any(solid => solid.body != body and solid.shades(point, @toward_sun)) { return 0.0 }
-  if body is :rings { 1.0 } else { F32(1.0 - @stopped_by_rings(point, width)) }
+// `light` is what the point would send to the viewer in full sun. This shares it out between the
+// pixel and the shadows that fall there. Where those overlap, the globe's takes its share first,
+// then the rings', and then the largest moon's, so a shadow that's lost in a larger one gets
+// nothing.
+fn Scene.add_sunlight(
+  self,
+  light: Rgb,
+  receiver: Body,
+  point: Vector,
+  width: F64,
+  edit exposure: Exposure,
+) {
+  blocker =
+    @solids.first_where(solid => solid.body != receiver and solid.shades(point, @toward_sun))?.body
+  rings_count = receiver != :rings and blocker != some(Body.globe)
+  stopped = if rings_count { F32(@stopped_by_rings(point, width)) } else { 0.0 }
+  if stopped > 0.0 {
+    exposure.withhold(Eclipse { caster: :rings, receiver }, light * stopped)
+  }
+
+  rest = light * (1.0 - stopped)
+  if blocker is some(caster) {
+    exposure.withhold(Eclipse { caster, receiver }, rest)
+  } else {
+    exposure.add(rest)
+  }
 }
 
 // The share of the sunlight on its way to a point that the rings stop.

@@ -1,0 +1,80 @@
+// Decides which eclipses can be seen.
+//
+// The tracer records the light that each shadow keeps from a pixel. The shadow is visible there if
+// giving that light back would change the pixel's color. So one that's out of the view, hidden, on
+// a night side or too faint for the screen doesn't count.
+import shading { Rgb }
+import ./canvas { Pixel }
+import ./solids { Body }
+
+pub data Eclipse { caster: Body, receiver: Body }
+
+data Loss { eclipse: Eclipse, light: Rgb }
+
+// The light that has been gathered for one pixel.
+pub type Exposure { light: Rgb, losses: List<Loss> }
+
+// A finished pixel, and the eclipses that darken it.
+pub data Spot { pixel: Pixel, eclipses: List<Eclipse> }
+
+pub fn Exposure.new() -> Exposure { Exposure { light: shading.black, losses: [] } }
+
+pub fn Exposure.add(edit self, light: Rgb) { @light += light }
+
+// Records light that would have reached the pixel but for an eclipse.
+pub fn Exposure.withhold(edit self, eclipse: Eclipse, light: Rgb) {
+  if @losses.find_where(loss => loss.eclipse == eclipse) is some(at) {
+    @losses[at].light += light
+  } else {
+    @losses.push(Loss { eclipse, light })
+  }
+}
+
+// `gain` turns the light that was gathered into light on the screen.
+pub fn Exposure.develop(self, gain: F32) -> Spot {
+  claim result.pixel == Pixel.of(@light * gain)
+
+  // An eclipse is named exactly when the pixel would look different without it.
+  claim every eclipse: Eclipse {
+    result.eclipses.has(eclipse) == any loss in @losses {
+      loss.eclipse == eclipse and Pixel.of((@light + loss.light) * gain) != result.pixel
+    }
+  }
+
+  pixel = Pixel.of(@light * gain)
+  visible = @losses.filter(loss => Pixel.of((@light + loss.light) * gain) != pixel)
+  Spot { pixel, eclipses: visible.map(loss => loss.eclipse) }
+}
+
+pub data Sighting { eclipse: Eclipse, pixel_count: Size }
+
+// Lists the eclipses that darken any of these pixels.
+pub fn sightings(spots: [Spot]) -> List<Sighting> {
+  // Each one that's listed falls on a pixel, and its count is right.
+  claim every sighting in result {
+    sighting.pixel_count > 0
+      and sighting.pixel_count == spots.count(spot => spot.eclipses.has(sighting.eclipse))
+  }
+
+  // None is left out.
+  claim every spot in spots {
+    every eclipse in spot.eclipses { result.any(sighting => sighting.eclipse == eclipse) }
+  }
+
+  var seen = Set<Eclipse>()
+  for spot in spots { seen.extend(spot.eclipses) }
+  seen.keys().map(eclipse => Sighting {
+    eclipse,
+    pixel_count: spots.count(spot => spot.eclipses.has(eclipse)),
+  })
+}
+
+test "small losses add up, and one that's too faint to show isn't named" {
+  (faint, summed) =
+    (Eclipse { caster: :rings, receiver: :globe }, Eclipse { caster: :moon(0), receiver: :globe })
+  var exposure = Exposure()
+  exposure.add(shading.gray(0.5))
+  exposure.withhold(faint, shading.gray(0.001))
+  for _ in 0..10 { exposure.withhold(summed, shading.gray(0.001)) }
+  expect exposure.develop(1.0).eclipses == [summed]
+}
