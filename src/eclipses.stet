@@ -9,10 +9,10 @@ import ./solids { Body }
 
 pub data Eclipse { caster: Body, receiver: Body }
 
-data Loss { eclipse: Eclipse, light: Rgb }
+pub data Loss { eclipse: Eclipse, light: Rgb }
 
 // The light that has been gathered for one pixel.
-pub type Exposure { light: Rgb, losses: List<Loss> }
+pub type Exposure { light: Rgb, pub readonly losses: List<Loss> }
 
 // A finished pixel, and the eclipses that darken it.
 pub data Spot { pixel: Pixel, eclipses: List<Eclipse> }

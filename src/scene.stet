@@ -23,6 +23,7 @@ pub type Scene {
   rings_from_viewer: Slant?,
   rings_from_sun: Slant?,
 }
+  claim (@rings_from_viewer is none) == sky.is_edge_on(@camera.toward_viewer)
 
 pub fn Scene.new(world: Planet, viewpoint: Viewpoint, day: Day) -> Scene {
   eye = Camera(world, viewpoint, day)
@@ -40,6 +41,17 @@ pub fn Scene.new(world: Planet, viewpoint: Viewpoint, day: Day) -> Scene {
   }
 }
 
+// A scene is in the planet's own coordinates. So if a viewer who is fixed in space has the same
+// camera on any two days, then the axis and the rings haven't turned.
+pub proof fn axis_stays_put(world: Planet, viewpoint: Viewpoint, one_day: Day, another_day: Day) {
+  require not viewpoint.follows_sun
+
+  claim identical(
+    Scene(world, viewpoint, one_day).camera,
+    Scene(world, viewpoint, another_day).camera,
+  )
+}
+
 // Where a line of sight ends on a solid body. `depth` is toward the viewer from the planet's
 // center.
 data Hit { solid: Solid, depth: F64 }
@@ -48,19 +60,7 @@ data Hit { solid: Solid, depth: F64 }
 pub fn Scene.trace(self, x: F64, y: F64, width: F64, edit exposure: Exposure) {
   start = @camera.right * x + @camera.up * y
   hit = @nearest_hit(start)
-  var unhidden = 1.0
-  if @rings_from_viewer is some(slant) {
-    slant.each_crossing(start, width, crossing => {
-      if hit is some(front) and crossing.point.dot(@camera.toward_viewer) <= front.depth { return }
-
-      look = @ring_looks[crossing.ring]
-      color = look.color_at(crossing.point) * F32(crossing.share)
-      exposure.add(color * fill_light * F32(crossing.stops))
-      @add_sunlight(color * look.brightness, :rings, crossing.point, width, edit exposure)
-      unhidden -= crossing.share * crossing.stops
-    })
-  }
-
+  unhidden = @trace_rings(start, hit, width, edit exposure)
   Hit { solid, depth } = hit else return
   point = start + @camera.toward_viewer * depth
   normal = solid.normal(point)
@@ -71,6 +71,29 @@ pub fn Scene.trace(self, x: F64, y: F64, width: F64, edit exposure: Exposure) {
   if sun_height > 0.0 {
     @add_sunlight(color * F32(sun_height), solid.body, point, width, edit exposure)
   }
+}
+
+// Gathers the light of the rings that are in front of `hit`. Returns the share of the beam that
+// gets past them.
+fn Scene.trace_rings(self, start: Vector, hit: Hit?, width: F64, edit exposure: Exposure) -> F64 {
+  // Rings that are edge-on add nothing to a pixel, and hide nothing.
+  claim if sky.is_edge_on(@camera.toward_viewer) {
+    identical(exposure, old exposure) and result == 1.0
+  }
+
+  slant = @rings_from_viewer else return 1.0
+  var unhidden = 1.0
+  slant.each_crossing(start, width, crossing => {
+    if hit is some(front) and crossing.point.dot(@camera.toward_viewer) <= front.depth { return }
+
+    look = @ring_looks[crossing.ring]
+    color = look.color_at(crossing.point) * F32(crossing.share)
+    exposure.add(color * fill_light * F32(crossing.stops))
+    @add_sunlight(color * look.brightness, :rings, crossing.point, width, edit exposure)
+    unhidden -= crossing.share * crossing.stops
+  })
+
+  unhidden
 }
 
 fn Scene.nearest_hit(self, start: Vector) -> Hit? {
