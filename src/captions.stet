@@ -1,4 +1,5 @@
 // The words that go with a view.
+import ./camera { Viewpoint }
 import ./eclipses { Eclipse, Sighting }
 import ./planet { Planet }
 import ./rings { Face }
@@ -32,11 +33,23 @@ pub fn Caption.new(
   }
 }
 
+pub fn title(world: Planet) -> Text { "Seasons of {world.name}" }
+
+pub fn subtitle(world: Planet, viewpoint: Viewpoint) -> Text {
+  viewer = if viewpoint.follows_sun {
+    "The viewer goes round with the Sun."
+  } else {
+    "The viewer is fixed in space."
+  }
+
+  "Its axis is tilted by {number(world.tilt)}°, and its year is {number(world.year)} days long. {viewer}"
+}
+
 // The caption as it's printed.
 pub fn Caption.listing(self) -> Text {
   var text = "{@title}\n"
   for fact in @facts { text.add("  {fact}\n") }
-  for eclipse in @eclipses { text.add("  Eclipse: {eclipse}\n") }
+  for eclipse in @eclipses { text.add("  * {eclipse}\n") }
   text
 }
 
@@ -54,7 +67,7 @@ fn involves_moon(eclipse: Eclipse) -> Bool {
 fn describe_sighting(world: Planet, sighting: Sighting) -> Text {
   Eclipse { caster, receiver } = sighting.eclipse
   size = sighting.pixel_count.with_noun("pixel", "pixels")
-  "shadow of {name(world, caster)} on {name(world, receiver)} ({size})"
+  "Shadow of {name(world, caster)} on {name(world, receiver)} ({size})"
 }
 
 fn name(world: Planet, body: Body) -> Str {

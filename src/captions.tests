@@ -1,4 +1,3 @@
-import ./camera { Viewpoint }
 import ./planet { Moon, Ring }
 
 const sideways = Planet { name: "P", tilt: 98.0, year: 360.0 }
@@ -48,9 +47,9 @@ test "each eclipse gets a line, with those of moons first and then the largest" 
     1. Northern summer solstice
       Day 90: Sun over 82°N, never sets beyond 8°N
       Rings: lit face
-      Eclipse: shadow of the rings on Pan (30 pixels)
-      Eclipse: shadow of Io on the globe (1 pixel)
-      Eclipse: shadow of the globe on the rings (900 pixels)
+      * Shadow of the rings on Pan (30 pixels)
+      * Shadow of Io on the globe (1 pixel)
+      * Shadow of the globe on the rings (900 pixels)
 
     """
 }

@@ -5,10 +5,10 @@ import cli
 import io
 import system
 import ./camera { Viewpoint }
-import ./captions
+import ./captions { Caption }
 import ./picture
 import ./planet { Planet }
-import ./plate
+import ./plate { Panel }
 import ./scene { Scene }
 import ./sky { Day }
 
@@ -19,7 +19,7 @@ const max_traced_pixels = 100_000_000
 data Options {
   planet: cli.File,                   // a JSON file that describes the planet
   out: cli.File,                      // where to save the plate, as a PPM picture
-  views: ViewCount?,                  // show N days, evenly spread over the year (default: 8)
+  views: ViewCount?,                  // show N days, evenly spread over the year (default: 12)
   days: List<Day>,                    // show this day, counted from the northern spring equinox
   size: picture.Side = 480,           // the width of each view
   azimuth: planet.Angle = 40.0,       // stand this far along the Sun's path from its place on day 0
@@ -52,7 +52,7 @@ fn Options.viewpoint(self, world: Planet) -> Viewpoint {
 }
 
 fn Options.days_to_show(self, world: Planet) -> List<Day> {
-  if @days.is_empty() { sky.days_around_year(world, @views else 8) } else { @days }
+  if @days.is_empty() { sky.days_around_year(world, @views else 12) } else { @days }
 }
 
 // The ways that a run can fail. Each one holds the message for the user.
@@ -81,18 +81,19 @@ fn run(options: Options) {
   }
 
   viewpoint = options.viewpoint(world)
-  var pictures = List<picture.Picture>(), listing = ""
+  var panels = List<Panel>()
   for index, day in days {
     view = Scene(world, viewpoint, day)
     drawn = picture.render(view, options.size)
-    listing.add(captions.Caption(index, world, day, view, drawn.sightings).listing())
-    pictures.push(drawn)
+    caption = Caption(index, world, day, view, drawn.sightings)
+    panels.push(Panel { picture: drawn, caption })
   }
 
-  io.save(options.out.path(), plate.compose(pictures, options.size).ppm()) catch e {
-    fail Failure.write_failed("{e}")
-  }
+  sheet =
+    plate.compose(captions.title(world), captions.subtitle(world, viewpoint), panels, options.size)
+  io.save(options.out.path(), sheet.ppm()) catch e { fail Failure.write_failed("{e}") }
 
+  listing = panels.map(panel => panel.caption.listing()).join("\n")
   io.write_stdout(listing) catch e { fail Failure.write_failed("the list is incomplete: {e}") }
 }
 

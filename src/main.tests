@@ -15,7 +15,7 @@ fn draw(options: Str) -> CommandResult { run_command("plain.json -o p.ppm -s 16 
 
 test "the views are spread over the year, or are of the days that were asked for" with scenarios {
   with_tool(() => {
-    expect draw("").stdout.count("Day") == 8
+    expect draw("").stdout.count("Day") == 12
     expect draw("--views 2").stdout.contains("2. Northern autumn equinox\n")
     expect draw("--day 90").stdout.starts_with("1. Northern summer solstice\n")
     expect draw("{each("-d 1 -n 2", "-d -1", "-d inf", "-n 0")}").exit_code == 2

@@ -1,23 +1,80 @@
-// Lays the views out on one sheet.
-import ./canvas { Canvas }
-import ./picture { Picture }
+// Lays the views out on one sheet, with a heading, and a caption below each.
+import vectors { vec2 }
+import ./canvas { Canvas, Pixel }
+import ./captions { Caption }
+import ./font { Style }
+import ./picture { Picture, Side }
 
-// The number of views in a row, chosen so that the plate is wider than it is tall.
-fn column_count(view_count: Int) -> Int {
-  rows = max((view_count * 2 / 3).isqrt(), 1)
-  view_count.ceil_div(rows)
+pub data Panel { picture: Picture, caption: Caption }
+
+const white = Pixel { red: 236, green: 240, blue: 246 }
+const gray = Pixel { red: 160, green: 172, blue: 190 }
+const amber = Pixel { red: 255, green: 196, blue: 110 }
+
+// A column is never narrower than this, so that its caption can be read.
+const min_column_width = 400
+
+// Lines of text, one below another.
+type Block { width: F64, height: F64 = 0.0, lines: List<Line> = [] }
+data Line { text: Text, style: Style, baseline: F64 }
+
+fn Block.add(edit self, text: Str, style: Style) {
+  for line in style.wrap(text, @width) {
+    @lines.push(Line { text: line, style, baseline: @height + 1.2 * style.size })
+    @height += 1.85 * style.size
+  }
 }
 
-pub fn compose(pictures: [Picture], side: picture.Side) -> Canvas {
-  require not pictures.is_empty()
+fn Block.draw(self, edit sheet: Canvas, left: Int, top: Int) {
+  for line in @lines {
+    line.style.write(edit sheet, vec2(F64(left), F64(top) + line.baseline.round() + 0.5), line.text)
+  }
+}
 
-  columns = column_count(pictures.size)
-  var sheet = Canvas(columns * side, pictures.size.ceil_div(columns) * side)
-  for index, view in pictures {
-    paste(edit sheet, view, index % columns * side, index / columns * side)
+fn whole(pixels: F64) -> Int {
+  pixels.ceil().to_int() else panic("a length on the plate is finite")
+}
+
+// The number of views in a row, for a grid that's nearly square.
+fn column_count(view_count: Int) -> Int { view_count.ceil_div(view_count.isqrt()) }
+
+// Every panel's picture is `side` pixels wide.
+pub fn compose(title: Str, subtitle: Str, panels: [Panel], side: Side) -> Canvas {
+  require not panels.is_empty()
+
+  column_width = max(side, min_column_width)
+  unit = F64(column_width) / 48.0  // the height of ordinary lettering
+  margin = whole(2.0 * unit)
+  columns = column_count(panels.size)
+
+  var heading = Block { width: F64(columns * column_width - 2 * margin) }
+  heading.add(title, Style { size: 2.6 * unit, color: white })
+  heading.add(subtitle, Style { size: 1.2 * unit, color: gray })
+
+  blocks = panels.map(panel => caption_block(panel.caption, F64(column_width - 2 * margin), unit))
+  var tops: List<Int> = [margin + whole(heading.height)]
+  for row in blocks.chunks(columns) {
+    tallest = row.map(block => block.height).max() else panic("a row has a panel")
+    tops.push(tops[tops.size - 1] + side + whole(tallest) + margin)
+  }
+
+  var sheet = Canvas(columns * column_width, tops[tops.size - 1])
+  heading.draw(edit sheet, margin, margin)
+  for index, panel in panels {
+    (left, top) = (index % columns * column_width, tops[index / columns])
+    paste(edit sheet, panel.picture, left + (column_width - side) / 2, top)
+    blocks[index].draw(edit sheet, left + margin, top + side)
   }
 
   sheet
+}
+
+fn caption_block(caption: Caption, width: F64, unit: F64) -> Block {
+  var block = Block { width }
+  block.add(caption.title, Style { size: 1.4 * unit, color: white })
+  for fact in caption.facts { block.add(fact, Style { size: unit, color: gray }) }
+  for eclipse in caption.eclipses { block.add(eclipse, Style { size: unit, color: amber }) }
+  block
 }
 
 fn paste(edit sheet: Canvas, view: Picture, left: Int, top: Int) {
@@ -25,5 +82,3 @@ fn paste(edit sheet: Canvas, view: Picture, left: Int, top: Int) {
     sheet.set(left + at % view.side, top + at / view.side, pixel)
   }
 }
-
-expect [1, 4, 6, 8, 12, 24].map(column_count) == [1, 4, 3, 4, 6, 6]
