@@ -4,6 +4,11 @@ import ./canvas { Canvas, Pixel }
 
 pub type Point = vectors.Vec2<F64>
 
+// Rounds a length on the plate up to whole pixels.
+pub fn whole(pixels: F64) -> Int {
+  pixels.ceil().to_int() else panic("a length on the plate is finite")
+}
+
 pub data Pen { color: Pixel, width: F64 }
 
 // Draws a line with round ends, as far as it's on the canvas. Ink only ever lightens a pixel, so

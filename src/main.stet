@@ -6,6 +6,7 @@ import io
 import system
 import ./camera { Viewpoint }
 import ./captions { Caption }
+import ./guides { Guides }
 import ./picture
 import ./planet { Planet }
 import ./plate { Panel }
@@ -86,7 +87,7 @@ fn run(options: Options) {
     view = Scene(world, viewpoint, day)
     drawn = picture.render(view, options.size)
     caption = Caption(index, world, day, view, drawn.sightings)
-    panels.push(Panel { picture: drawn, caption })
+    panels.push(Panel { picture: drawn, caption, guides: Guides(world, viewpoint, day, view) })
   }
 
   sheet =

@@ -17,11 +17,24 @@ pub type Picture {
   pub readonly side: Side,
   pub readonly pixels: List<Pixel>,  // row by row, from the top
   pub readonly sightings: List<Sighting>,
+  is_blank: List<Bool>,  // for each pixel
 }
 
 pub fn render(view: Scene, side: Side) -> Picture {
   spots = parallel.filled_by(side * side, at => expose(view, side, at % side, at / side))
-  Picture { side, pixels: spots.map(spot => spot.pixel), sightings: eclipses.sightings(spots) }
+  Picture {
+    side,
+    pixels: spots.map(spot => spot.pixel),
+    sightings: eclipses.sightings(spots),
+    is_blank: spots.map(spot => spot.pixel == canvas.black and spot.eclipses.is_empty()),
+  }
+}
+
+// Whether there's nothing to see at a pixel. One that an eclipse has turned black isn't empty.
+pub fn Picture.is_empty_at(self, x: Int, y: Int) -> Bool {
+  require 0 <= x < @side, 0 <= y < @side
+
+  @is_blank[y * @side + x]
 }
 
 fn expose(view: Scene, side: Side, column: Int, row: Int) -> Spot {

@@ -3,9 +3,11 @@ import vectors { vec2 }
 import ./canvas { Canvas, Pixel }
 import ./captions { Caption }
 import ./font { Style }
+import ./guides { Guides, map_reach }
+import ./ink { whole }
 import ./picture { Picture, Side }
 
-pub data Panel { picture: Picture, caption: Caption }
+pub data Panel { picture: Picture, caption: Caption, guides: Guides }
 
 const white = Pixel { red: 236, green: 240, blue: 246 }
 const gray = Pixel { red: 160, green: 172, blue: 190 }
@@ -31,10 +33,6 @@ fn Block.draw(self, edit sheet: Canvas, left: Int, top: Int) {
   }
 }
 
-fn whole(pixels: F64) -> Int {
-  pixels.ceil().to_int() else panic("a length on the plate is finite")
-}
-
 // The number of views in a row, for a grid that's nearly square.
 fn column_count(view_count: Int) -> Int { view_count.ceil_div(view_count.isqrt()) }
 
@@ -51,19 +49,25 @@ pub fn compose(title: Str, subtitle: Str, panels: [Panel], side: Side) -> Canvas
   heading.add(title, Style { size: 2.6 * unit, color: white })
   heading.add(subtitle, Style { size: 1.2 * unit, color: gray })
 
-  blocks = panels.map(panel => caption_block(panel.caption, F64(column_width - 2 * margin), unit))
+  map_side = 2.0 * map_reach * unit
+  caption_width = F64(column_width - margin) - map_side
+  blocks = panels.map(panel => caption_block(panel.caption, caption_width, unit))
   var tops: List<Int> = [margin + whole(heading.height)]
   for row in blocks.chunks(columns) {
     tallest = row.map(block => block.height).max() else panic("a row has a panel")
-    tops.push(tops[tops.size - 1] + side + whole(tallest) + margin)
+    tops.push(tops[tops.size - 1] + side + whole(max(tallest, map_side)) + margin)
   }
 
   var sheet = Canvas(columns * column_width, tops[tops.size - 1])
   heading.draw(edit sheet, margin, margin)
   for index, panel in panels {
     (left, top) = (index % columns * column_width, tops[index / columns])
-    paste(edit sheet, panel.picture, left + (column_width - side) / 2, top)
+    view_left = left + (column_width - side) / 2
+    paste(edit sheet, panel.picture, view_left, top)
+    panel.guides.label(edit sheet, panel.picture, view_left, top, unit)
     blocks[index].draw(edit sheet, left + margin, top + side)
+    map_center = vec2(F64(left + column_width) - map_side / 2.0, F64(top + side) + map_side / 2.0)
+    panel.guides.draw_map(edit sheet, map_center, unit)
   }
 
   sheet

@@ -7,10 +7,12 @@ expect [1, 4, 6, 8, 12, 24].map(column_count) == [1, 2, 3, 4, 4, 6]
 // The globe fills this view, so lettering that strayed into it would show.
 fn close_up(day: F64, eclipses: List<Text>) -> Panel {
   world = Planet { name: "P", tilt: 60.0, year: 360.0 }
-  view = Scene(world, Viewpoint { azimuth: 0.0, elevation: 0.0, field: 0.6 }, day)
+  viewpoint = Viewpoint { azimuth: 0.0, elevation: 0.0, field: 0.6 }
+  view = Scene(world, viewpoint, day)
   Panel {
     picture: picture.render(view, 32),
     caption: Caption { title: "Title", facts: [], eclipses },
+    guides: Guides(world, viewpoint, day, view),
   }
 }
 
@@ -36,8 +38,8 @@ test "every view is on the plate whole, however long the captions are" {
 }
 
 test "the plate grows by a line for each eclipse" {
-  [one, three] = [1, 3].map(
+  [five, seven] = [5, 7].map(
     count => compose("P", "", [close_up(0.0, List.filled(count, "a" + ""))], 32).height
   ) else panic("two plates")
-  expect three - one == 31
+  expect seven - five == 31
 }

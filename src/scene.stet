@@ -96,6 +96,11 @@ fn Scene.trace_rings(self, start: Vector, hit: Hit?, width: F64, edit exposure: 
   unhidden
 }
 
+// The solid bodies whose middles aren't behind another.
+pub fn Scene.solids_in_sight(self) -> List<Solid> {
+  @solids.filter(solid => @nearest_hit(solid.center) is some(hit) and hit.solid.body == solid.body)
+}
+
 fn Scene.nearest_hit(self, start: Vector) -> Hit? {
   var nearest: Hit? = none
   for solid in @solids {
