@@ -24,7 +24,7 @@
     {"inner": 2.2, "outer": 2.23, "opacity": 0.6, "color": "#f4eee4"}
   ],
   "moons": [
-    {"name": "Iris", "radius": 0.09, "orbit": 2.45, "period": 1.7, "phase": 12, "color": "#e8e2d8"},
-    {"name": "Ember", "radius": 0.13, "orbit": 2.7, "period": 2.3, "phase": 70, "inclination": 40, "node": 20, "color": "#e9a877"}
+    {"name": "Iris", "radius": 0.09, "orbit": 2.45, "period": 1.4, "phase": 3, "color": "#e8e2d8"},
+    {"name": "Ember", "radius": 0.13, "orbit": 2.7, "period": 2.3, "phase": 315, "inclination": 40, "node": 240, "color": "#e9a877"}
   ]
 }

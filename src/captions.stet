@@ -42,7 +42,7 @@ pub fn subtitle(world: Planet, viewpoint: Viewpoint) -> Text {
     "The viewer is fixed in space."
   }
 
-  "Its axis is tilted by {number(world.tilt)}°, and its year is {number(world.year)} days long. {viewer}"
+  "Its axis is tilted by {world.tilt}°, and its year is {world.year} days long. {viewer}"
 }
 
 // The caption as it's printed.

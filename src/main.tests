@@ -1,6 +1,6 @@
 // These tests run the real main on a simulated machine.
 import server/scenarios {
-  CommandResult, check_all_or_nothing, read_file, read_file_bytes, run_command,
+  CommandResult, check_all_or_nothing, read_file, read_file_bytes, run_command, write_file,
 }
 
 const plain = `{"name": "Plain", "tilt": 30, "year": 360}`
@@ -54,5 +54,38 @@ test "whatever fails, the plate is the old one or the new one" with scenarios {
   with_tool(() => {
     expect draw("-d 90").exit_code == 0
     check_all_or_nothing("plain.json -o p.ppm -s 16 -d 0")
+  })
+}
+
+// Each number is at one end of what's allowed, or the other.
+test "the most extreme planets and viewpoints can be drawn" (high: [Bool; 14]) with scenarios {
+  ends = [
+    ("0", "180"),
+    ("5e-324", "1.7e308"),
+    ("0", "0.9999999999999999"),
+    ("1", "999999"),
+    ("0", "1"),
+    ("5e-324", "1"),
+    ("2", "1e6"),
+    ("5e-324", "1.7e308"),
+    ("-360", "360"),
+    ("0", "180"),
+    ("-360", "360"),
+    ("-90", "90"),
+    ("0.01", "1e7"),
+    ("-n 3", "-d 1.7e308 -d 5e-324 --follow-sun"),
+  ]
+  v = List.filled_by(14, index => if high[index] { ends[index].1 } else { ends[index].0 })
+  source = """
+    \{"name": "月", "tilt": {v[0]}, "year": {v[1]}, "flattening": {v[2]},
+    "bands": [\{"from": -90, "to": 90, "color": "black"}],
+    "rings": [\{"inner": {v[3]}, "outer": 1e6, "opacity": {v[4]}}],
+    "moons": [\{"name": "M", "radius": {v[5]}, "orbit": {v[6]}, "period": {v[7]}, "phase": {v[8]},
+    "inclination": {v[9]}}]}
+    """
+  with_tool(() => {
+    write_file("plain.json", source)
+    result = draw("--azimuth {v[10]} --elevation {v[11]} --field {v[12]} {v[13]}")
+    expect result.exit_code == 0 and result.stderr == "" and not result.stdout.contains("NaN")
   })
 }

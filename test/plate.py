@@ -1,0 +1,48 @@
+#!/usr/bin/env python3
+"""Checks the built program's list and its plate against each other, at full size."""
+import json
+import os
+import re
+import subprocess
+
+
+def draw(planet, *options):
+    """Returns the printed list, and the plate's width and pixels."""
+    with open("planet.json", "w") as file:
+        json.dump({"name": "P", "year": 360, **planet}, file)
+    command = [os.environ["PROGRAM"], "planet.json", "-o", "plate.ppm", *options]
+    listing = subprocess.run(command, check=True, capture_output=True, text=True).stdout
+    with open("plate.ppm", "rb") as file:
+        magic, size, depth, pixels = file.read().split(b"\n", 3)
+    width, height = map(int, size.split())
+    assert (magic, depth, len(pixels)) == (b"P6", b"255", 3 * width * height)
+    return listing, width, pixels
+
+
+def changed_pixels(one, other, width):
+    """Counts the pixels that differ, from the top of a one-view plate to the bottom of its view."""
+    heading = 110  # at a size of 480, which leaves the view's empty rim to spare
+    end = 3 * width * (heading + width - 30)
+    return sum(one[at : at + 3] != other[at : at + 3] for at in range(0, end, 3))
+
+
+# A moon that's out of the view changes just as many pixels as its eclipse is said to.
+moon = {"name": "Far", "radius": 0.1, "orbit": 30, "period": 9}
+view = ["-d", "0", "--field", "1.5"]
+_, width, bare = draw({"tilt": 98}, *view)
+listing, _, shaded = draw({"tilt": 98, "moons": [moon]}, *view)
+count = int(re.search(r"Shadow of Far on the globe \(([\d,]+) pixels", listing)[1].replace(",", ""))
+assert count == changed_pixels(bare, shaded, width) > 0
+
+# Edge-on rings change no pixel, and the globe is still there.
+ring = {"inner": 1, "outer": 2, "opacity": 1}
+view = ["-d", "0", "--field", "2.2", "--azimuth", "0", "--elevation", "0"]
+_, width, bare = draw({"tilt": 45}, *view)
+listing, _, ringed = draw({"tilt": 45, "rings": [ring]}, *view)
+assert "Rings: edge-on" in listing and changed_pixels(bare, ringed, width) == 0
+assert changed_pixels(ringed, bytes(len(ringed)), width) > 35_000
+
+# The largest view, and the most views.
+planet = {"tilt": 98, "rings": [ring], "moons": [moon]}
+assert draw(planet, "-d", "30", "-s", "4096")[1] == 4096
+assert draw(planet, "-n", "1000", "-s", "16")[0].count("Day ") == 1000
