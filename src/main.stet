@@ -21,7 +21,7 @@ data Options {
   planet: cli.File,                   // a JSON file that describes the planet
   out: cli.File,                      // where to save the plate, as a PPM picture
   views: ViewCount?,                  // show N days, evenly spread over the year (default: 12)
-  days: List<Day>,                    // show this day, counted from the northern spring equinox
+  days: ChosenDays,                   // show this day, counted from the northern spring equinox
   size: picture.Side = 480,           // the width of each view
   azimuth: planet.Angle = 40.0,       // stand this far along the Sun's path from its place on day 0
   elevation: planet.Latitude = 35.0,  // stand this far above the planet's orbit
@@ -41,7 +41,10 @@ Options is cli.Cli {
   field as "--field RADII"
 }
 
-type ViewCount = Int where 1 <= it <= 1000
+const max_views = 1000
+
+type ViewCount = Int where 1 <= it <= max_views
+type ChosenDays = List<Day> where it.size <= max_views, "can be given at most 1,000 times"
 
 fn Options.viewpoint(self, world: Planet) -> Viewpoint {
   Viewpoint {

@@ -19,6 +19,7 @@ test "the views are spread over the year, or are of the days that were asked for
     expect draw("--views 2").stdout.contains("2. Northern autumn equinox\n")
     expect draw("--day 90").stdout.starts_with("1. Northern summer solstice\n")
     expect draw("{each("-d 1 -n 2", "-d -1", "-d inf", "-n 0")}").exit_code == 2
+    expect draw("-d 1 ".repeat(1001)).stderr.contains("at most 1,000 times")
   })
 }
 

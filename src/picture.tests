@@ -1,5 +1,6 @@
 import ./camera { Viewpoint }
 import ./planet { Moon, Planet, Ring }
+import ./sky
 import ./solids { Body }
 
 const upright = Planet { name: "P", tilt: 0.0, year: 360.0 }
@@ -169,4 +170,16 @@ test "a far moon's eclipse is listed with just the pixels that the moon changes"
   changed = List.filled_by(3600, at => at).count(at => bare.pixels[at] != view.pixels[at])
   expect view.sightings.map(sighting => sighting.pixel_count)
     == if changed == 0 { [] } else { [changed] }
+}
+
+test "no shadow makes anything brighter" (tilt: u8, day: u8, azimuth: u8, elevation: i8) {
+  world = ringed(F64(tilt % 181), 0.5)
+
+  // This moon keeps between the Sun and the planet, out of the view.
+  far = Moon { ..moon(1000.0, 0.05, radius: 1.0), inclination: world.tilt }
+  (around, above) = (F64(azimuth) + 0.5, F64(elevation) / 2.0)
+  bare = view_from(world, around, above, F64(day))
+  shaded = view_from(Planet { ..world, moons: [far] }, around, above, F64(day))
+  expect sky.toward_sun(world, F64(day)).dot(sky.moon_position(far, F64(day))) > 999.0
+  expect List.filled_by(3600, at => at).all(at => shaded.pixels[at].green <= bare.pixels[at].green)
 }
