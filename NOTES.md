@@ -12,3 +12,17 @@
 4. Every shadow is where the Sun would put it, and no shadow makes anything brighter.
 5. The rings' unlit face shows only the light that gets through them: it's never brighter than the lit face, and an opaque ring is dark there.
 6. A planet that can't exist is refused with the reason, and a run that fails never damages my files.
+
+## Other rules that a user would notice
+- The Sun is a point, and very far away, so shadows have sharp edges and there's no annular eclipse. The planet's orbit is a circle, and the views have no perspective.
+- A faint light from the viewer shows night sides and shadowed rings. Nothing else lights them: there's no glow from the rings on the globe, or from the globe on the rings.
+- At an exact equinox the rings get no sunlight, and cast no shadow. When they're edge-on only to the viewer, their shadow is still drawn and listed.
+- A shadow is visible if it changes a pixel by even one level in 255. So a larger `--size` can list an eclipse that a smaller one doesn't.
+- Where shadows overlap, the light is put down to the globe first, then the rings, and then the largest moon. A moon's shadow that's wholly inside the globe's or a larger moon's isn't listed.
+- The north pole is the one that the tilt is measured to, even past 90°. A moon with an inclination over 90° goes round backward.
+- By default, a view takes in the rings and the moons that orbit within 2 radii of their edge. A moon that's out of the view still casts shadows in it.
+- Bands get soft edges and slight waves, and rings get fine ringlets. These only change colors, and the clouds don't turn from day to day.
+- A pole's letter or a moon's name is left out if there's no empty sky for it. The small map of the orbit never follows the Sun, and is seen from at least 25° off its plane.
+- The plate's font has only ASCII and the degree sign. It leaves accents off, and draws a box for anything else. The printed list has names in full.
+- The plate is a PPM whatever it's called, and replaces any file of that name but the planet's own.
+- There are at most 1,000 views, and 100 million pixels in all of them. That takes a minute or two on four cores, and about 1.5 GB.
