@@ -19,6 +19,18 @@ const gold = Pixel { red: 255, green: 214, blue: 90 }
 // down.
 data Label { text: Text, center: Point, radius: F64 }
 
+// Where a label is tried, in order: beside its subject, below or above it, and then at a corner.
+const label_places = [
+  vec2(1.0, 0.0),
+  vec2(-1.0, 0.0),
+  vec2(0.0, 1.0),
+  vec2(0.0, -1.0),
+  vec2(0.8, 0.8),
+  vec2(-0.8, 0.8),
+  vec2(0.8, -0.8),
+  vec2(-0.8, -0.8),
+]
+
 pub type Guides {
   labels: List<Label>,
   orbit: List<Point>,  // The map's orbit has a radius of 1, with the Sun in the middle.
@@ -75,7 +87,7 @@ pub fn Guides.label(self, edit sheet: Canvas, view: Picture, left: Int, top: Int
       Point.zero()
     }
 
-    for way in [vec2(1.0, 0.0), vec2(-1.0, 0.0), vec2(0.0, 1.0), vec2(0.0, -1.0)] {
+    for way in label_places {
       (low, high) = (center + step * way - half, center + step * way + half)
       if min(low.x, low.y) < 0.0 or max(high.x, high.y) > side { continue }
 
