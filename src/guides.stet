@@ -25,10 +25,10 @@ const label_places = [
   vec2(-1.0, 0.0),
   vec2(0.0, 1.0),
   vec2(0.0, -1.0),
-  vec2(0.8, 0.8),
-  vec2(-0.8, 0.8),
-  vec2(0.8, -0.8),
-  vec2(-0.8, -0.8),
+  vec2(1.0, 1.0),
+  vec2(-1.0, 1.0),
+  vec2(1.0, -1.0),
+  vec2(-1.0, -1.0),
 ]
 
 pub type Guides {
