@@ -90,3 +90,67 @@ test "the most extreme planets and viewpoints can be drawn" (high: [Bool; 14]) w
     expect result.exit_code == 0 and result.stderr == "" and not result.stdout.contains("NaN")
   })
 }
+
+// The list for a planet with these fields, and a year of 360 days.
+fn listing(fields: Str, options: Str) -> Text {
+  write_file("p.json", `{"name": "P", "year": 360, ` + fields + "}")
+  result = run_command("p.json -o p.ppm {options}")
+  expect result.exit_code == 0
+  result.stdout
+}
+
+// What's listed for a view of the rings' lit face that has no eclipse.
+fn uneclipsed(title: Str, sunlight: Str) -> Text {
+  "{title}\n  {sunlight}\n  Rings: lit face\n  No eclipse is visible\n"
+}
+
+const from_sun = "--follow-sun --azimuth 0 --elevation 0"
+const opaque_ring = `"rings": [{"inner": 1.3, "outer": 2.2, "opacity": 1}]`
+
+test "from the Sun, the globe and an opaque ring hide their own shadows" with scenarios {
+  spring = "Day 30: Sun over 14.5°N, never sets beyond 75.5°N"
+  summer = "Day 90: Sun over 30°N, never sets beyond 60°N"
+  with_tool(() => {
+    expect listing(`"tilt": 30, ` + opaque_ring, "-d 30 -d 90 {from_sun}")
+      == uneclipsed("1. Northern spring", spring)
+        + "\n"
+        + uneclipsed("2. Northern summer solstice", summer)
+
+    // This viewer is fixed in space, and has the Sun straight behind him.
+    expect listing(`"tilt": 30, ` + opaque_ring, "-d 90 --azimuth 90 --elevation 0")
+      == uneclipsed("1. Northern summer solstice", summer)
+  })
+}
+
+test "from the Sun, a flattened planet with nearly closed rings has no eclipse" with scenarios {
+  with_tool(() => {
+    expect listing(`"tilt": 98, "flattening": 0.1, ` + opaque_ring, "-d 10 -d 350 {from_sun}")
+      == uneclipsed("1. Northern spring", "Day 10: Sun over 9.9°N, never sets beyond 80.1°N")
+        + "\n"
+        + uneclipsed("2. Northern winter", "Day 350: Sun over 9.9°S, never sets beyond 80.1°S")
+  })
+}
+
+test "from the Sun, a moon and the rings show no shadow on each other" with scenarios {
+  (ring, place) = each(
+    (`{"inner": 1.6, "outer": 2.5, "opacity": 0.5}`, `"phase": 30, "inclination": 20`),
+    (`{"inner": 1.5, "outer": 2.5, "opacity": 1}`, `"phase": 120, "inclination": 30`),
+  )
+  moon = `{"name": "Pip", "radius": 0.3, "orbit": 3, "period": 360, ` + place + "}"
+  with_tool(() => {
+    expect listing(`"tilt": 45, ` + "\"rings\": [{ring}], \"moons\": [{moon}]", "-d 90 {from_sun}")
+      == uneclipsed("1. Northern summer solstice", "Day 90: Sun over 45°N, never sets beyond 45°N")
+  })
+}
+
+test "a planet without rings lists its moon's shadow to the pixel" with scenarios {
+  moons = `"moons": [{"name": "Far", "radius": 0.1, "orbit": 30, "period": 9}]`
+  with_tool(() => {
+    expect listing(`"tilt": 98, ` + moons, "-d 0 --field 1.5") == """
+      1. Northern spring equinox
+        Day 0: Sun over the equator
+        * Shadow of Far on the globe (542 pixels)
+
+      """
+  })
+}

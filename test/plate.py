@@ -42,6 +42,13 @@ listing, _, ringed = draw({"tilt": 45, "rings": [ring]}, *view)
 assert "Rings: edge-on" in listing and changed_pixels(bare, ringed, width) == 0
 assert changed_pixels(ringed, bytes(len(ringed)), width) > 35_000
 
+# From the Sun, the samples show only the shadows of their translucent rings.
+for sample, shaded_views in [("saturn.json", 10), ("sideways.json", 4)]:
+    with open(os.path.join(os.path.dirname(__file__), "..", "planets", sample)) as file:
+        listing = draw(json.load(file), "--follow-sun", "--azimuth", "0", "--elevation", "0")[0]
+    assert set(re.findall(r"Shadow of (.+?) on", listing)) == {"the rings"}, listing
+    assert listing.count("Shadow of the rings on the globe") == shaded_views, listing
+
 # The largest view, and the most views.
 planet = {"tilt": 98, "rings": [ring], "moons": [moon]}
 assert draw(planet, "-d", "30", "-s", "4096")[1] == 4096
