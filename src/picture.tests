@@ -1,4 +1,7 @@
+import random
 import ./camera { Viewpoint }
+import ./eclipses { Eclipse }
+import ./model { Model, random_planet }
 import ./planet { Moon, Planet, Ring }
 import ./sky
 import ./solids { Body }
@@ -182,4 +185,86 @@ test "no shadow makes anything brighter" (tilt: u8, day: u8, azimuth: u8, elevat
   shaded = view_from(Planet { ..world, moons: [far] }, around, above, F64(day))
   expect sky.toward_sun(world, F64(day)).dot(sky.moon_position(far, F64(day))) > 999.0
   expect List.filled_by(3600, at => at).all(at => shaded.pixels[at].green <= bare.pixels[at].green)
+}
+
+// Each ring is wide or narrow, and has one of these opacities. The first may touch the globe.
+fn random_rings(edit rng: random.Rng, opacities: [F64]) -> List<Ring> {
+  var rings = List<Ring>()
+  for (inner, room) in [(1.0 + 0.02 * F64(rng.below(2)), 0.02), (2.2, 0.3), (3.4, 0.4)] {
+    outer = inner + room * 0.1.powi(rng.below(3))
+    rings.push(Ring { inner, outer, opacity: opacities[rng.below(opacities.size)] })
+  }
+
+  rings
+}
+
+test "from the Sun, only a translucent ring's shadow is ever seen" {
+  var rng = random.new(2), seen = Set<(Body, Body)>()
+  (opacities, expected) = each(
+    ([1.0, 1.0], only([])),
+    ([1.0, 0.4], only([(:rings, :globe), (:rings, :moon(0)), (:rings, :moon(1))])),
+  )
+  for _ in 0..300 {
+    world = random_planet(edit rng, random_rings(edit rng, opacities))
+    day = 100.0 * rng.float()
+
+    // He goes round with the Sun, or it passes behind him, or he's a hair to one side of it.
+    (azimuth, follows_sun) = [(0.0, true), (3.6 * day, false), (1e-9, true)][rng.below(3)]
+    viewpoint = Viewpoint { azimuth, elevation: 0.0, follows_sun, field: 1.0 + 3.0 * rng.float() }
+    seen.add_all(render(Scene(world, viewpoint, day), 16 + rng.below(50)).listed())
+  }
+
+  expect seen == expected
+}
+
+// Whether the model sees a shadow in a pixel, or within a sixth of a pixel of it. A sliver takes a
+// finer search.
+fn Model.sees(self, eclipse: Eclipse, field: F64, side: Int, column: Int, row: Int) -> Bool {
+  pixel_width = 2.0 * field / F64(side)
+  for steps in [5, 41, 401, 2001] {
+    for at in 0..steps * steps {
+      across = F64(column) + (F64(at % steps) / F64(steps - 1) * 8.0 - 1.0) / 6.0
+      down = F64(row) + (F64(at / steps) / F64(steps - 1) * 8.0 - 1.0) / 6.0
+      if @shadows(across * pixel_width - field, field - down * pixel_width).has(eclipse) {
+        return true
+      }
+    }
+  }
+
+  false
+}
+
+test "from anywhere, a pixel counts toward an eclipse only if the model sees that shadow there" {
+  var rng = random.new(3), kinds = Set<Eclipse>()
+  for _ in 0..300 {
+    world = random_planet(edit rng, random_rings(edit rng, [1.0, 0.4]))
+
+    // The nearer the viewer is to the Sun, the more of each shadow is hidden.
+    spread = [1.0, 0.1, 0.01][rng.below(3)]
+    viewpoint = Viewpoint {
+      azimuth: spread * (360.0 * rng.float() - 180.0),
+      elevation: spread * (180.0 * rng.float() - 90.0),
+      follows_sun: true,
+      field: 3.0,
+    }
+
+    (day, side) = (100.0 * rng.float(), 16 + rng.below(30))
+    (view, plain) = (Scene(world, viewpoint, day), Model(world, viewpoint, day))
+    for at in 0..side * side {
+      for eclipse in expose(view, side, at % side, at / side).eclipses {
+        expect plain.sees(eclipse, viewpoint.field, side, at % side, at / side)
+        kinds.add(eclipse)
+      }
+    }
+  }
+
+  expect kinds.size == 12
+}
+
+test "a real shadow of a single pixel is listed, even where the edge of a ring crosses it" {
+  // The shadow is in the pixel at (30, 31), and so is an edge of each of these rings.
+  speck = Moon { ..moon(9.0, -0.3, radius: 0.02), inclination: 90.0, node: 0.3 }
+  (inner, outer) = each((1.2, 1.4), (1.4, 1.401), (1.4, 2.6), (1.0, 2.9))
+  world = Planet { ..upright, rings: [Ring { inner, outer, opacity: 0.01 }], moons: [speck] }
+  expect view_from(world, 0.0, 6.7).sightings.map(seen => seen.pixel_count) == [1]
 }
