@@ -1,19 +1,21 @@
 # Notes
 
 ## Open questions about the spec
-- **What counts as an eclipse?** The spec doesn't say whether it takes a moon. Every shadow that one body casts on another is listed, including the globe's on the rings and the rings' on the globe. Those that involve a moon come first.
-- **Should rings that are exactly edge-on show as a line?** The spec only forbids stray pixels. Here the rings have no thickness, so they fade as they close, and then vanish.
-- **Where does the viewer stand?** The spec doesn't say. By default the viewer is fixed in space, since that shows that the axis doesn't move.
+None.
 
 ## Rules that must always hold
 1. The axis points the same way in space all year.
-2. An eclipse is listed only when its shadow falls on at least one pixel that I can see, and every shadow that I can see is listed.
+2. An eclipse is listed only when its shadow falls on something that I can see, and every shadow that I can see is listed.
 3. Rings seen exactly edge-on never leave stray pixels or blank the picture.
 4. Every shadow is where the Sun would put it, and no shadow makes anything brighter.
 5. The rings' unlit face shows only the light that gets through them: it's never brighter than the lit face, and an opaque ring is dark there.
 6. A planet that can't exist is refused with the reason, and a run that fails never damages my files.
 
 ## Other rules that a user would notice
+- Every shadow that one body casts on another is an eclipse, including the globe's on the rings and the rings' on the globe. Those that involve a moon are listed first.
+- From the Sun, the globe, the moons and opaque rings hide their own shadows exactly, so those are neither drawn nor listed. A translucent ring's shadow is seen through the ring, and is listed.
+- The rings have no thickness, so they fade as they close, and vanish when they're exactly edge-on.
+- By default the viewer is fixed in space, since that shows that the axis doesn't move.
 - The Sun is a point, and very far away, so shadows have sharp edges and there's no annular eclipse. The planet's orbit is a circle, and the views have no perspective.
 - A faint light from the viewer shows night sides and shadowed rings. Nothing else lights them: there's no glow from the rings on the globe, or from the globe on the rings.
 - At an exact equinox the rings get no sunlight, and cast no shadow. When they're edge-on only to the viewer, their shadow is still drawn and listed.

@@ -34,6 +34,10 @@ pub fn Camera.project(self, point: Vector) -> vectors.Vec2<F64> {
   vectors.vec2(point.dot(@right), point.dot(@up))
 }
 
+// The point that appears `x` right of and `y` above the middle of the view, and is as far from the
+// viewer as the planet's center is.
+pub fn Camera.point_at(self, x: F64, y: F64) -> Vector { @right * x + @up * y }
+
 // A field that takes in the globe, the rings and the nearer moons. A far moon would shrink the
 // planet to a dot, so it's left outside, though its shadows still count.
 pub fn fitting_field(world: Planet) -> Field {

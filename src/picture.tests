@@ -251,7 +251,7 @@ test "from anywhere, a pixel counts toward an eclipse only if the model sees tha
     (day, side) = (100.0 * rng.float(), 16 + rng.below(30))
     (view, plain) = (Scene(world, viewpoint, day), Model(world, viewpoint, day))
     for at in 0..side * side {
-      for eclipse in expose(view, side, at % side, at / side).eclipses {
+      for eclipse in sampling.expose(view, side, at % side, at / side).eclipses {
         expect plain.sees(eclipse, viewpoint.field, side, at % side, at / side)
         kinds.add(eclipse)
       }
@@ -267,4 +267,19 @@ test "a real shadow of a single pixel is listed, even where the edge of a ring c
   (inner, outer) = each((1.2, 1.4), (1.4, 1.401), (1.4, 2.6), (1.0, 2.9))
   world = Planet { ..upright, rings: [Ring { inner, outer, opacity: 0.01 }], moons: [speck] }
   expect view_from(world, 0.0, 6.7).sightings.map(seen => seen.pixel_count) == [1]
+}
+
+// At this size and field, some rays graze the outline of a moon, or of the globe, exactly.
+test "from the Sun, rounding at an outline makes no eclipse" {
+  rings: List<Ring> = [Ring { inner: 1.0, outer: 2.2, opacity: 1.0 }]
+  world = each(with_moons([moon(3.0, 0.0, radius: each(0.05, 0.25, 0.5, 0.85))]), Planet {
+    ..upright,
+    tilt: each(65.0, 75.0),
+    rings,
+  })
+
+  viewpoint = Viewpoint { azimuth: 0.0, elevation: 0.0, follows_sun: true, field: 1.625 }
+  for day in sky.days_around_year(world, 12) {
+    expect render(Scene(world, viewpoint, day), 25).listed() == only([])
+  }
 }

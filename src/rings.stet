@@ -1,6 +1,6 @@
 // The rings: flat sheets of particles in the plane of the equator, with no thickness.
 import shading { Rgb }
-import vectors { vec2, vec3 }
+import vectors { vec3 }
 import ./clouds
 import ./planet { Opacity, Ring }
 import ./sky { Vector }
@@ -61,27 +61,20 @@ pub fn Look.color_at(self, point: Vector) -> Rgb {
   )
 }
 
-// The part of a beam that meets one ring.
+// Where a ray meets a ring.
 pub data Crossing {
   ring: Size,
   point: Vector,
-  share: F64,  // of the beam
-  stops: F64,  // the share of the light in that part that the ring stops
+  stops: F64,  // the share of the ray's light that the ring stops
 }
 
-// A crossing is split until its parts are this many beam widths long, or there are this many.
-const part_length = 4.0
-const max_parts = 32
+data Sheet { ring: Size, inner_squared: F64, outer_squared: F64, stops: F64 }
 
-data Sheet { inner_squared: F64, outer_squared: F64, stops: F64 }
-
-// The rings as they're met from one direction, which isn't edge-on.
+// The rings as they're met from one direction, which isn't edge-on. Clear rings are left out.
 pub type Slant {
-  along: Vector,   // the direction, flattened into the plane of the rings
-  across: Vector,  // square to that, in the same plane
-  run: F64,        // how far the direction goes along the plane as it rises by 1
-  sine: F64,
-  sheets: List<Sheet>,
+  direction: Vector,
+  sheets: List<Sheet>,  // from the innermost
+  edges: List<F64>,     // the squares of their radii, in order
 }
 
 // Returns none for rings that are edge-on, which no light can meet.
@@ -90,55 +83,60 @@ pub fn Slant.of(rings: [Ring], direction: Vector) -> Slant? {
 
   if sky.is_edge_on(direction) { return none }
 
-  // From straight above, any heading will do.
-  heading = direction.xy().normalize() else vec2(1.0, 0.0)
-  sine = direction.z.abs()
-  Slant {
-    along: vec3(heading.x, heading.y, 0.0),
-    across: vec3(-heading.y, heading.x, 0.0),
-    run: direction.xy().length() / direction.z,
-    sine,
-    sheets: rings.map(ring => Sheet {
+  var sheets = List<Sheet>(), edges = List<F64>()
+  for index, ring in rings {
+    if ring.opacity == 0.0 { continue }
+    sheets.push(Sheet {
+      ring: index,
       inner_squared: ring.inner * ring.inner,
       outer_squared: ring.outer * ring.outer,
-      stops: 1.0 - transmission(ring.opacity, sine),
-    }),
+      stops: 1.0 - transmission(ring.opacity, direction.z.abs()),
+    })
   }
+
+  sheets.sort_by(sheet => sheet.inner_squared)
+  for sheet in sheets { edges.extend([sheet.inner_squared, sheet.outer_squared]) }
+  edges.dedup()
+  Slant { direction, sheets, edges }
 }
 
-// Finds where a beam through `point` meets the rings, both ahead of the point and behind it.
-//
-// A ray with no width would hit nearly closed rings at some pixels and miss them at the next, and
-// leave a dotted line. A beam lands on a strip of the plane, which grows longer as the rings close,
-// and each ring gets exactly its share of that strip. So closing rings fade evenly to nothing.
-pub fn Slant.each_crossing(self, point: Vector, width: F64, visit: fn(Crossing)) {
-  sideways = point.dot(@across)
-  middle = point.dot(@along) - point.z * @run
-  length = width / @sine
-  (start, end) = (middle - length / 2.0, middle + length / 2.0)
-  nearest = sideways * sideways + max(middle.abs() - length / 2.0, 0.0).powi(2)
-  farthest = sideways * sideways + (middle.abs() + length / 2.0).powi(2)
+pub fn Slant.is_clear(self) -> Bool { @sheets.is_empty() }
 
-  for ring, sheet in @sheets {
-    if sheet.outer_squared <= nearest or farthest <= sheet.inner_squared { continue }
+// Where the ray through `point` meets the plane of the rings, ahead of the point or behind it.
+// Given a step from one ray to another, it returns the step in that plane.
+pub fn Slant.landing(self, point: Vector) -> Vector {
+  flat = point.xy() - @direction.xy() * (point.z / @direction.z)
+  vec3(flat.x, flat.y, 0.0)
+}
 
-    outer = (sheet.outer_squared - sideways * sideways).sqrt()
-    inner = max(sheet.inner_squared - sideways * sideways, 0.0).sqrt()
-    for (low, high) in [(-outer, -inner), (inner, outer)] {
-      (from, to) = (max(low, start), min(high, end))
-      if from >= to { continue }
+pub fn Slant.crossing(self, through: Vector) -> Crossing? {
+  point = @landing(through)
+  squared = point.length_squared()
+  sheet = try @sheets.get(@sheets.partition_point(other => other.outer_squared <= squared))
+  if squared < sheet.inner_squared { return none }
+  Crossing { ring: sheet.ring, point, stops: sheet.stops }
+}
 
-      // A shadow may end partway along a long strip, so one point can't speak for all of it.
-      parts = ((to - from) / (part_length * width)).ceil().to_int_clamped(1, max_parts)
-      step = (to - from) / F64(parts)
-      for part in 0..parts {
-        visit(Crossing {
-          ring,
-          point: @across * sideways + @along * (from + step * (F64(part) + 0.5)),
-          share: step / length,
-          stops: sheet.stops,
-        })
-      }
+// The rings' edges that lie between two radii. The radii and the edges are all squared.
+pub fn Slant.edges_between(self, near: F64, far: F64) -> [F64] {
+  beyond = @edges[@edges.partition_point(edge => edge <= near)..]
+  beyond[..beyond.partition_point(edge => edge < far)]
+}
+
+// Each t between `low` and `high` at which `start + step * t`, in the plane of the rings, is on the
+// edge of one. They're in order.
+pub fn Slant.cuts(self, start: Vector, step: Vector, low: F64, high: F64) -> List<F64> {
+  closest = -start.dot(step) / step.length_squared()
+  near = (start + step * min(max(closest, low), high)).length_squared()
+  far = max((start + step * low).length_squared(), (start + step * high).length_squared())
+  var cuts = List<F64>()
+  for edge in @edges_between(near, far) {
+    reach = ((edge - (start + step * closest).length_squared()) / step.length_squared()).sqrt()
+    for cut in [closest - reach, closest + reach] {
+      if low < cut < high { cuts.push(cut) }
     }
   }
+
+  cuts.sort_by(cut => cut)
+  cuts
 }

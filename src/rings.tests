@@ -32,26 +32,34 @@ test "the unlit face doesn't jump where the viewer and the Sun are at the same a
   expect brightness(0.4, raised(30), raised(-30)).is_near(brightness(0.4, raised(30), near), 1e-4)
 }
 
-fn crossings(direction: Vector, point: Vector, width: F64) -> List<Crossing> {
-  slant = Slant.of([Ring { inner: 2.0, outer: 3.0, opacity: 0.5 }], direction) else panic("edge-on")
-  var found = List<Crossing>()
-  slant.each_crossing(point, width, crossing => found.push(crossing))
-  found
+fn slant_from(direction: Vector) -> Slant {
+  Slant.of([Ring { inner: 2.0, outer: 3.0, opacity: 0.5 }], direction) else panic("edge-on")
 }
 
 test "slanting light is stopped more than light that comes squarely" {
   (degrees, stops) = each((90, 0.5), (30, 0.75), (-30, 0.75))
   on_ring = vec3(1.5, 2.0, 0.0)
-  [crossing] =
-    crossings(raised(degrees), on_ring + raised(degrees) * 4.0, 0.01) else panic("not one")
-  expect crossing.stops.is_near(stops, 1e-9) and crossing.share.is_near(1.0, 1e-9)
-  expect (crossing.point - on_ring).length() < 1e-9
+  crossing =
+    slant_from(raised(degrees)).crossing(on_ring + raised(degrees) * 4.0) else panic("it missed")
+  expect crossing.stops.is_near(stops, 1e-9) and (crossing.point - on_ring).length() < 1e-9
 }
 
-test "a beam along nearly closed rings meets their near and far sides, with a small share each" {
-  found = crossings(vec3(1.0, 0.0, 1e-4), Vector.zero(), 0.01)
-  expect found.all(crossing => 2.0 < crossing.point.x.abs() < 3.0)
-  side = each(-1.0, 1.0)
-  shares = found.filter(crossing => crossing.point.x.sign() == side).map(crossing => crossing.share)
-  expect shares.sum().is_near(0.01, 1e-9)
+test "a line across nearly closed rings meets their near and far sides, with a small share each" {
+  slant = slant_from(vec3(1.0, 0.0, 1e-4))
+  step = slant.landing(vec3(-1e-4, 0.0, 1.0) * 0.01)
+  [a, b, c, d] = slant.cuts(Vector.zero(), step, -0.5, 0.5) else panic("not four edges")
+  (from, to, side) = each((a, b, 1.0), (c, d, -1.0))
+  expect (to - from).is_near(0.01, 1e-9)
+  crossing = slant.crossing(step * ((from + to) / 2.0)) else panic("it missed")
+  expect 2.0 < side * crossing.point.x < 3.0
+}
+
+test "a ray meets the ring that it's on, whatever their order" {
+  rings = [(3.0, 4.0), (1.0, 1.5), (2.0, 3.0)].map(((inner, outer)) => {
+    Ring { inner, outer, opacity: 0.5 }
+  })
+
+  slant = Slant.of(rings, raised(90)) else panic("edge-on")
+  expect [0.5, 1.2, 1.7, 2.5, 3.5, 4.5].map(x => slant.crossing(vec3(x, 0.0, 0.0))?.ring)
+    == [none, 1, none, 2, 0, none]
 }

@@ -1,4 +1,4 @@
-// Traces the light that reaches the viewer on one day.
+// Traces the light that reaches the viewer on one day, along rays that have no width.
 import shading { Rgb }
 import ./camera { Camera, Field, Viewpoint }
 import ./clouds { Clouds }
@@ -16,12 +16,13 @@ pub type Scene {
   pub readonly camera: Camera,
   pub readonly field: Field,
   pub readonly toward_sun: Vector,
+  is_from_sun: Bool,  // whether the Sun is straight behind the viewer
   solids: List<Solid>,
   clouds: Clouds,
   moon_colors: List<Rgb>,
   ring_looks: List<Look>,
-  rings_from_viewer: Slant?,
-  rings_from_sun: Slant?,
+  pub readonly rings_from_viewer: Slant?,
+  pub readonly rings_from_sun: Slant?,
 }
   claim (@rings_from_viewer is none) == sky.is_edge_on(@camera.toward_viewer)
 
@@ -32,6 +33,7 @@ pub fn Scene.new(world: Planet, viewpoint: Viewpoint, day: Day) -> Scene {
     camera: eye,
     field: viewpoint.field,
     toward_sun,
+    is_from_sun: sky.is_same_way(eye.toward_viewer, toward_sun),
     solids: solids.on_day(world, day),
     clouds: Clouds(world),
     moon_colors: world.moons.map(moon => clouds.reflectance(moon.color)),
@@ -54,46 +56,58 @@ pub proof fn axis_stays_put(world: Planet, viewpoint: Viewpoint, one_day: Day, a
 
 // Where a line of sight ends on a solid body. `depth` is toward the viewer from the planet's
 // center.
-data Hit { solid: Solid, depth: F64 }
+pub data Hit { solid: Solid, depth: F64 }
 
-// Gathers the light along one narrow beam, `x` right of and `y` above the middle of the view.
-pub fn Scene.trace(self, x: F64, y: F64, width: F64, edit exposure: Exposure) {
-  start = @camera.right * x + @camera.up * y
-  hit = @nearest_hit(start)
-  unhidden = @trace_rings(start, hit, width, edit exposure)
-  Hit { solid, depth } = hit else return
-  point = start + @camera.toward_viewer * depth
+// A line of sight. `start` is as far from the viewer as the planet's center is.
+pub type Ray { pub readonly start: Vector, pub readonly hit: Hit? }
+
+pub fn Scene.ray(self, start: Vector) -> Ray { Ray { start, hit: @nearest_hit(start) } }
+
+// Gathers the light along a ray, and counts it `weight` times.
+//
+// What's in sight and what's in shadow are both decided on this one line. If either were taken from
+// beside it, a shadow could show through the body that hides it.
+pub fn Scene.trace(self, ray: Ray, weight: F64, edit exposure: Exposure) {
+  // From the Sun, no shadow of the globe or of a moon is ever recorded.
+  claim before Exposure.withhold(_, eclipse, _) { not @is_from_sun or eclipse.caster == :rings }
+
+  unhidden = @trace_rings(ray, weight, edit exposure)
+  Hit { solid, depth } = ray.hit else return
+  point = ray.start + @camera.toward_viewer * depth
   normal = solid.normal(point)
   surface = if solid.body is :moon(index) { @moon_colors[index] } else { @clouds.color(normal) }
-  color = surface * F32(unhidden)
+  color = surface * F32(weight * unhidden)
   exposure.add(color * fill_light * F32(0.5 + 0.5 * normal.dot(@camera.toward_viewer)))
   sun_height = normal.dot(@toward_sun)
   if sun_height > 0.0 {
-    @add_sunlight(color * F32(sun_height), solid.body, point, width, edit exposure)
+    @add_sunlight(color * F32(sun_height), solid.body, point, unhidden, edit exposure)
   }
 }
 
-// Gathers the light of the rings that are in front of `hit`. Returns the share of the beam that
-// gets past them.
-fn Scene.trace_rings(self, start: Vector, hit: Hit?, width: F64, edit exposure: Exposure) -> F64 {
+// Gathers the light of a ring that's in front of what the ray hits. Returns the share of the ray
+// that gets past it.
+fn Scene.trace_rings(self, ray: Ray, weight: F64, edit exposure: Exposure) -> F64 {
   // Rings that are edge-on add nothing to a pixel, and hide nothing.
   claim if sky.is_edge_on(@camera.toward_viewer) {
     identical(exposure, old exposure) and result == 1.0
   }
 
   slant = @rings_from_viewer else return 1.0
-  var unhidden = 1.0
-  slant.each_crossing(start, width, crossing => {
-    if hit is some(front) and crossing.point.dot(@camera.toward_viewer) <= front.depth { return }
+  crossing = slant.crossing(ray.start) else return 1.0
+  if ray.hit is some(front) and crossing.point.dot(@camera.toward_viewer) <= front.depth {
+    return 1.0
+  }
 
-    look = @ring_looks[crossing.ring]
-    color = look.color_at(crossing.point) * F32(crossing.share)
-    exposure.add(color * fill_light * F32(crossing.stops))
-    @add_sunlight(color * look.brightness, :rings, crossing.point, width, edit exposure)
-    unhidden -= crossing.share * crossing.stops
-  })
+  look = @ring_looks[crossing.ring]
+  color = look.color_at(crossing.point) * F32(weight)
+  exposure.add(color * fill_light * F32(crossing.stops))
+  @add_sunlight(color * look.brightness, :rings, crossing.point, 1.0, edit exposure)
+  1.0 - crossing.stops
+}
 
-  unhidden
+// Whether one solid body is in front of all of these points, and so of all that's between them.
+pub fn Scene.hides(self, points: [Vector]) -> Bool {
+  @solids.any(solid => points.all(point => solid.shades(point, @camera.toward_viewer)))
 }
 
 // The solid bodies whose middles aren't behind another.
@@ -112,22 +126,26 @@ fn Scene.nearest_hit(self, start: Vector) -> Hit? {
   nearest
 }
 
-// `light` is what the point would send to the viewer in full sun. This shares it out between the
-// pixel and the shadows that fall there. Where those overlap, the globe's takes its share first,
-// then the rings', and then the largest moon's, so a shadow that's lost in a larger one gets
-// nothing.
+// `light` is what the point would send to the viewer in full sun, and `unhidden` is the share of it
+// that any ring in front has let through. This shares it out between the pixel and the shadows that
+// fall there. Where those overlap, the globe's takes its share first, then the rings', and then the
+// largest moon's, so a shadow that's lost in a larger one gets nothing.
 fn Scene.add_sunlight(
   self,
   light: Rgb,
   receiver: Body,
   point: Vector,
-  width: F64,
+  unhidden: F64,
   edit exposure: Exposure,
 ) {
-  blocker =
-    @solids.first_where(solid => solid.body != receiver and solid.shades(point, @toward_sun))?.body
-  rings_count = receiver != :rings and blocker != some(Body.globe)
-  stopped = if rings_count { F32(@stopped_by_rings(point, width)) } else { 0.0 }
+  // From the Sun, the sunlight came down the line of sight. Tracing that line again could round the
+  // other way where it grazes an edge.
+  (blocker, stopped) = if @is_from_sun {
+    (none, F32(1.0 - unhidden))
+  } else {
+    @shadows_on(receiver, point)
+  }
+
   if stopped > 0.0 {
     exposure.withhold(Eclipse { caster: :rings, receiver }, light * stopped)
   }
@@ -140,15 +158,21 @@ fn Scene.add_sunlight(
   }
 }
 
-// The share of the sunlight on its way to a point that the rings stop.
-fn Scene.stopped_by_rings(self, point: Vector, width: F64) -> F64 {
-  slant = @rings_from_sun else return 0.0
-  var stopped = 0.0
-  slant.each_crossing(point, width, crossing => {
-    if (crossing.point - point).dot(@toward_sun) > 0.0 {
-      stopped += crossing.share * crossing.stops
-    }
-  })
-
-  stopped
+// The largest solid body between a point and the Sun, and the share of the sunlight that's put down
+// to the rings.
+fn Scene.shadows_on(self, receiver: Body, point: Vector) -> (Body?, F32) {
+  blocker =
+    @solids.first_where(solid => solid.body != receiver and solid.shades(point, @toward_sun))?.body
+  rings_count = receiver != :rings and blocker != some(Body.globe)
+  (blocker, if rings_count { F32(@stopped_by_rings(point)) } else { 0.0 })
 }
+
+// The share of the sunlight on its way to a point that the rings stop.
+fn Scene.stopped_by_rings(self, point: Vector) -> F64 {
+  slant = @rings_from_sun else return 0.0
+  crossing = slant.crossing(point) else return 0.0
+  if @is_beyond_rings(point) { crossing.stops } else { 0.0 }
+}
+
+// Whether sunlight passes the plane of the rings before it gets to a point.
+pub fn Scene.is_beyond_rings(self, point: Vector) -> Bool { point.z * @toward_sun.z < 0.0 }

@@ -17,7 +17,7 @@ test "every shadow is where the model puts it" {
     for _ in 0..1000 {
       (x, y) = (8.0 * rng.float() - 4.0, 8.0 * rng.float() - 4.0)
       var exposure = Exposure()
-      view.trace(x, y, 1e-7, edit exposure)
+      view.trace(view.ray(view.camera.point_at(x, y)), 1.0, edit exposure)
       expected = plain.shadows(x, y)
       expect Set.of(exposure.losses.map(loss => loss.eclipse)) == expected
       kinds.add_all(expected)

@@ -1,0 +1,242 @@
+// Chooses the rays that make up a pixel, and how much each one counts.
+//
+// A ring or its shadow can be far narrower than a pixel, and evenly spread rays would hit it at
+// some pixels and miss it at the next. So a sample stands for a short line. That's cut wherever it
+// crosses an edge, and each piece gets a ray of its own, which counts by the piece's length.
+import arrays
+import vectors { vec3 }
+import ./eclipses { Exposure, Spot }
+import ./rings { Slant }
+import ./scene { Ray, Scene }
+import ./sky { Vector }
+import ./solids { Solid }
+
+// Each pixel is sampled on a Fibonacci lattice, which is evenly spread in every direction.
+const sample_count = 13
+const lattice_step = 8
+
+// In pixels. It's a little more than the samples are apart, so nothing slips between them.
+const beam_width = 4.0 / 13.0
+
+// In pixels. No ray is this far from its pixel's center, either across or down.
+const reach = 0.5 + beam_width / 2.0
+
+// A piece of a ring is split until its parts are this many times as long as their line looks, or
+// there are this many.
+const part_length = 4.0
+const max_parts = 32
+
+// One pixel of a view.
+type Square { view: read Scene, center: Vector, width: F64 }
+
+// The line in the view from `point + way * low` to `point + way * high`. It includes `point`, and
+// `way` is a unit direction.
+data Line { point: Vector, way: Vector, low: F64, high: F64 }
+
+pub fn expose(view: Scene, side: Int, column: Int, row: Int) -> Spot {
+  width = 2.0 * view.field / F64(side)
+  square = Square { view, center: place(view, width, F64(column) + 0.5, F64(row) + 0.5), width }
+  shows_rings = square.may_show_rings()
+  var exposure = Exposure()
+  for sample in 0..sample_count {
+    across = F64(column) + (F64(sample) + 0.5) / F64(sample_count)
+    down = F64(row) + (F64(sample * lattice_step % sample_count) + 0.5) / F64(sample_count)
+    point = place(view, width, across, down)
+    if shows_rings and view.rings_from_viewer is some(slant) {
+      square.gather_line(slant, square.beam(point), 1.0, edit exposure)
+    } else {
+      square.gather(point, 1.0, edit exposure)
+    }
+  }
+
+  exposure.develop(1.0 / F32(sample_count))
+}
+
+// The point that's so many pixels across and down from the view's top left corner.
+fn place(view: Scene, width: F64, across: F64, down: F64) -> Vector {
+  view.camera.point_at(across * width - view.field, view.field - down * width)
+}
+
+fn Square.may_show_rings(self) -> Bool {
+  slant = @view.rings_from_viewer else return false
+  if slant.is_clear() { return false }
+
+  corners = arrays.map([(-1.0, -1.0), (-1.0, 1.0), (1.0, -1.0), (1.0, 1.0)], ((x, y)) => {
+    slant.landing(@center + @view.camera.point_at(x, y) * (reach * @width))
+  })
+
+  not @view.hides(corners)
+}
+
+// A short line through a sample, in the direction in which the rings are foreshortened.
+fn Square.beam(self, point: Vector) -> Line {
+  eye = @view.camera
+  axis = eye.project(vec3(0.0, 0.0, 1.0)).normalize() else vectors.vec2(1.0, 0.0)
+  half = beam_width * @width / 2.0
+  Line { point, way: eye.point_at(axis.x, axis.y), low: -half, high: half }
+}
+
+// The line through a point from one side of the pixel to the other, along its rows or its columns.
+fn Square.line(self, point: Vector, way: Vector) -> Line {
+  middle = (@center - point).dot(way)
+  Line { point, way, low: min(middle - @width / 2.0, 0.0), high: max(middle + @width / 2.0, 0.0) }
+}
+
+// Whether rows or columns cross the rings' edges more squarely. The point of interest lands at
+// `start` in the plane of the rings, and `landing` turns a step in the view into one in that plane.
+fn Square.steeper_way(self, start: Vector, landing: fn(Vector) -> Vector) -> Vector {
+  eye = @view.camera
+
+  // The most that the square of the radius changes in half a pixel.
+  changes = arrays.map([eye.right, eye.up], way => {
+    step = landing(way * (@width / 2.0))
+    2.0 * start.dot(step).abs() + step.length_squared()
+  })
+
+  if changes[0] > changes[1] { eye.right } else { eye.up }
+}
+
+// Gathers the light along a line, with a ray for each ring and each gap that it crosses.
+fn Square.gather_line(self, slant: Slant, line: Line, weight: F64, edit exposure: Exposure) {
+  stretch = slant.landing(line.way).length()
+  line.each_piece(line.cuts(slant), (from, to, offset) => {
+    share = (to - from) / line.length()
+
+    // Nearly closed rings pack a long strip into one piece. A shadow may end partway along it, so
+    // one ray can't speak for all of it.
+    wanted = (share * stretch / part_length).ceil().to_int_clamped(1, max_parts)
+    is_split = wanted > 1 and slant.crossing(line.at((from + to) / 2.0)) is not none
+    parts = if is_split { wanted } else { 1 }
+    for part in 0..parts {
+      point = line.at(from + (to - from) * (F64(part) + offset) / F64(parts))
+      @gather(point, weight * share / F64(parts), edit exposure)
+    }
+  })
+}
+
+// Gathers the light at a point. If the edges of the rings' shadows fall near it, its weight is
+// shared out among rays on each side of them.
+fn Square.gather(self, point: Vector, weight: F64, edit exposure: Exposure) {
+  ray = @view.ray(point)
+  (line, cuts) = @line_across_shadows(ray) else return @view.trace(ray, weight, edit exposure)
+  line.each_piece(cuts, (from, to, offset) => {
+    moved = @view.ray(line.at(from + (to - from) * offset))
+    @view.trace(moved, weight * (to - from) / line.length(), edit exposure)
+  })
+}
+
+// A line through the ray, on the body that it hits, and where the edges of the rings' shadows cut
+// it. Returns none if they don't.
+fn Square.line_across_shadows(self, ray: Ray) -> (Line, List<F64>)? {
+  (hit, slant) = (try ray.hit, try @view.rings_from_sun)
+  if slant.is_clear() { return none }
+
+  toward_viewer = @view.camera.toward_viewer
+  point = ray.start + toward_viewer * hit.depth
+  normal = hit.solid.normal(point)
+  if normal.dot(@view.toward_sun) <= 0.0 { return none }
+
+  way = @steeper_way(slant.landing(point), step => {
+    slant.landing(step - toward_viewer * (normal.dot(step) / normal.dot(toward_viewer)))
+  })
+
+  // The ray's weight was measured for one ring or one gap in front, so the line stays behind that.
+  var line = @line(ray.start, way)
+  if @view.rings_from_viewer is some(front) {
+    for cut in line.cuts(front) {
+      if cut <= 0.0 { line.low = cut } else { line.high = min(line.high, cut) }
+    }
+  }
+
+  track = Track { line, solid: hit.solid, toward_viewer }
+  (low, first) = try track.end_toward(line.low)
+  (high, last) = try track.end_toward(line.high)
+  if not (@view.is_beyond_rings(first) or @view.is_beyond_rings(last)) { return none }
+
+  cuts = track.shadow_cuts(slant, (low, slant.landing(first)), (high, slant.landing(last)))
+  if cuts.is_empty() { none } else { (Line { ..line, low, high }, cuts) }
+}
+
+fn Line.at(self, t: F64) -> Vector { @point + @way * t }
+
+fn Line.length(self) -> F64 { @high - @low }
+
+// Where the line crosses the rings' edges, as the viewer sees them.
+fn Line.cuts(self, slant: Slant) -> List<F64> {
+  slant.cuts(slant.landing(@point), slant.landing(@way), @low, @high)
+}
+
+// Passes the ends of each piece between the cuts, and how far along it to aim, from 0 to 1.
+//
+// The piece that has the line's own point aims at that. Any other aims as far along itself as that
+// point is along the rest of the line, so rays that were evenly spread stay so.
+fn Line.each_piece(self, cuts: [F64], visit: fn(F64, F64, F64)) {
+  var from = @low
+  for index in 0..=cuts.size {
+    to = if index < cuts.size { cuts[index] } else { @high }
+    if from < to {
+      offset = if from <= 0.0 <= to {
+        -from / (to - from)
+      } else {
+        (-to).floor_mod(@length()) / (@length() - (to - from))
+      }
+
+      // A ray right on a cut could round into the next piece.
+      visit(from, to, offset.clamp(0.01, 0.99))
+    }
+
+    from = to
+  }
+}
+
+// A line in the view, as it lies on a solid body.
+data Track { line: Line, solid: Solid, toward_viewer: Vector }
+
+fn Track.at(self, t: F64) -> Vector? {
+  start = @line.at(t)
+  start + @toward_viewer * try @solid.exit(start, @toward_viewer)
+}
+
+// How far the line goes toward `end` before it leaves the body, and the point where it stops.
+fn Track.end_toward(self, end: F64) -> (F64, Vector)? {
+  if @at(end) is some(point) { return (end, point) }
+
+  limb = last_where(0.0, end, t => @at(t) is not none)
+  (limb, try @at(limb))
+}
+
+// Where the edges of the rings' shadows cross the track between two places, in order. Each place
+// comes with the point where its sunlight meets the plane of the rings.
+fn Track.shadow_cuts(self, slant: Slant, low: (F64, Vector), high: (F64, Vector)) -> List<F64> {
+  // That point may come closer to the planet, and then go out again.
+  heading = high.1 - low.1
+  var inmost = if low.1.dot(heading) < 0.0 { high } else { low }
+  if low.1.dot(heading) < 0.0 < high.1.dot(heading) {
+    turn = last_where(low.0, high.0, t => {
+      @at(t) is some(point) and slant.landing(point).dot(heading) < 0.0
+    })
+
+    if @at(turn) is some(point) { inmost = (turn, slant.landing(point)) }
+  }
+
+  var cuts = List<F64>()
+  for (end, landing) in [low, high] {
+    for edge in slant.edges_between(inmost.1.length_squared(), landing.length_squared()) {
+      cuts.push(last_where(inmost.0, end, t => {
+        @at(t) is some(point) and slant.landing(point).length_squared() < edge
+      }))
+    }
+  }
+
+  cuts.sort_by(cut => cut)
+  cuts
+}
+
+// A search along a line finds its answer to within one of this many steps.
+const search_steps = 1 << 28
+
+// The last place on the way from `from` to `to` where `holds` is true, given that it is at `from`.
+fn last_where(from: F64, to: F64, holds: fn(F64) -> Bool) -> F64 {
+  step = (to - from) / F64(search_steps)
+  from + step * F64(search_steps.partition_point(index => holds(from + step * F64(index + 1))))
+}
