@@ -154,3 +154,11 @@ test "a planet without rings lists its moon's shadow to the pixel" with scenario
       """
   })
 }
+
+test "a narrow ring that's face-on has no eclipse" with scenarios {
+  ring = `"rings": [{"inner": 2, "outer": 2.001, "opacity": 0.8}]`
+  with_tool(() => {
+    expect listing(`"tilt": 90, ` + ring, "-d 90 --azimuth 90 --elevation 0 --field 2.2")
+      == uneclipsed("1. Northern summer solstice", "Day 90: Sun over 90°N, never sets beyond 0°N")
+  })
+}

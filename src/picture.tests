@@ -1,4 +1,5 @@
 import random
+import shading
 import ./camera { Viewpoint }
 import ./eclipses { Eclipse }
 import ./model { Model, random_planet }
@@ -282,4 +283,24 @@ test "from the Sun, rounding at an outline makes no eclipse" {
   for day in sky.days_around_year(world, 12) {
     expect render(Scene(world, viewpoint, day), 25).listed() == only([])
   }
+}
+
+// The light that a level stands for, before gamma.
+fn light_of(level: u8) -> F64 { F64(shading.srgb(u32(level)).b) }
+
+test "each 3° of a narrow ring has within a quarter of the average light" {
+  ring = Ring { inner: 2.0, outer: 2.0 + each(0.001, 0.0003), opacity: 0.8 }
+  viewpoint = Viewpoint { azimuth: 90.0, elevation: 0.0, field: 2.2 }
+  view = render(Scene(Planet { ..upright, tilt: 90.0, rings: [ring] }, viewpoint, 90.0), 480)
+  var stretches = List.filled(120, 0.0)
+  for at, pixel in view.pixels {
+    (x, y) = (F64(at % 480) - 239.5, F64(at / 480) - 239.5)
+    if x.hypot(y) < 150.0 { continue }  // the globe
+    stretch = (y.atan2(x).to_degrees().floor_mod(360.0) / 3.0).floor().to_int() else panic("finite")
+    stretches[stretch] += light_of(pixel.green)
+  }
+
+  average = stretches.sum() / 120.0
+  expect average > 0.0
+  for light in stretches { expect 0.75 <= light / average <= 1.25 }
 }
