@@ -1,0 +1,125 @@
+// Compares pixels with slow sums of single rays, which scene.tests checks against the model.
+import math { tau }
+import random
+import shading
+import ./camera { Viewpoint }
+import ./canvas { Pixel }
+import ./planet { Planet, Ring }
+
+// The green light that a pixel stands for, before gamma.
+fn green(pixel: Pixel) -> F64 { F64(shading.srgb(u32(pixel.green)).b) }
+
+// How much more light the next level has.
+fn one_level(pixel: Pixel) -> F64 {
+  green(Pixel { ..pixel, green: pixel.green + 1 }) - green(pixel)
+}
+
+// Anywhere from `low` to `high`, and as likely to be in one power of ten as in another.
+fn any_scale(edit rng: random.Rng, low: F64, high: F64) -> F64 {
+  low * (high / low).pow(rng.float())
+}
+
+// Walks round a ring in small patches, and gives each patch's light to the pixel that it's in.
+fn walked(view: Scene, ring: Ring, side: Int) -> List<Pixel> {
+  (around, across) = (12_000, 8)
+  (width, step) = (2.0 * view.field / F64(side), (ring.outer - ring.inner) / F64(across))
+  var exposures = List.filled_by(side * side, _ => Exposure())
+  for at in 0..around * across {
+    radius = ring.inner + step * (F64(at % across) + 0.5)
+    angle = tau * F64(at) / F64(around * across)
+    seen = view.camera.project(vec3(angle.cos(), angle.sin(), 0.0) * radius)
+    area = step * radius * tau / F64(around) * view.camera.toward_viewer.z.abs()
+    column = ((view.field + seen.x) / width).floor().to_int() else panic("finite")
+    row = ((view.field - seen.y) / width).floor().to_int() else panic("finite")
+    ray = view.ray(view.camera.point_at(seen.x, seen.y))
+    view.trace(ray, area / (width * width), edit exposures[row * side + column])
+  }
+
+  exposures.map(exposure => exposure.develop(1.0).pixel)
+}
+
+test "at any width, opening and slope, a ring gives each pixel the light of the part that's in it" {
+  var rng = random.new(4)
+  for _ in 0..120 {
+    // The Sun is over the pole, so there's no shadow. The ring is from 0.001 to 1 pixel wide.
+    ring = Ring { inner: 3.0, outer: 3.0 + any_scale(edit rng, 0.0001, 0.1), opacity: 0.9 }
+    world = Planet { name: "P", tilt: 90.0, year: 360.0, rings: [ring] }
+    (opening, slope) = (any_scale(edit rng, 0.2, 90.0).to_radians(), tau * rng.float())
+    viewpoint = Viewpoint {
+      azimuth: opening.sin().atan2(opening.cos() * slope.cos()).to_degrees(),
+      elevation: (opening.cos() * slope.sin()).asin().to_degrees(),
+      field: 3.3 + 0.1 * rng.float(),
+    }
+
+    (view, side) = (Scene(world, viewpoint, 90.0), 60 + rng.below(2))
+    expected = walked(view, ring, side)
+    for row in 1..side - 1 {
+      for column in 1..side - 1 {
+        if F64(column - side / 2).hypot(F64(row - side / 2)) < 13.0 { continue }  // the globe
+
+        // A little of the light may go to the next pixel along the ring.
+        nearby = List.filled_by(9, at => expected[(row + at / 3 - 1) * side + column + at % 3 - 1])
+        leeway = 0.1 * (nearby.map(pixel => green(pixel)).max() else 0.0)
+        (drawn, wanted) = (expose(view, side, column, row).pixel, expected[row * side + column])
+        expect (green(drawn) - green(wanted)).abs() <= leeway + one_level(wanted)
+      }
+    }
+  }
+}
+
+// A pixel from 987 evenly spread rays.
+fn finely(view: Scene, side: Int, column: Int, row: Int) -> Pixel {
+  width = 2.0 * view.field / F64(side)
+  var exposure = Exposure()
+  for at in 0..987 {
+    x = (F64(column) + (F64(at) + 0.5) / 987.0) * width - view.field
+    y = view.field - (F64(row) + (F64(at * 610 % 987) + 0.5) / 987.0) * width
+    view.trace(view.ray(view.camera.point_at(x, y)), 1.0, edit exposure)
+  }
+
+  exposure.develop(1.0 / 987.0).pixel
+}
+
+// Expects each pixel to be within the light of one of its 13 samples, and returns how many are
+// shaded. The globe fills the view, so its outline isn't compared.
+fn compare_on_globe(spans: [(F64, F64)], tilt: F64, azimuth: F64, elevation: F64, day: F64) -> Int {
+  rings = spans.map(((inner, outer)) => Ring { inner, outer, opacity: 0.9 })
+  viewpoint = Viewpoint { azimuth, elevation, follows_sun: true, field: 0.7 }
+  view = Scene(Planet { name: "P", tilt, year: 360.0, rings }, viewpoint, day)
+  var shaded = 0
+  for at in 0..16 * 16 {
+    spot = expose(view, 16, at % 16, at / 16)
+    expect (green(spot.pixel) - green(finely(view, 16, at % 16, at / 16))).abs() <= 0.5 / 13.0
+    shaded += spot.eclipses.size
+  }
+
+  shaded
+}
+
+test "a narrow ring or gap, and its shadow, are even lines across the globe" {
+  set_time_limit(120s)
+  var rng = random.new(5), shaded = 0
+  for _ in 0..60 {
+    (inner, outer) = (1.1, 1.1 + any_scale(edit rng, 0.004, 0.04))
+    spans: List<(F64, F64)> = if rng.below(2) == 0 {
+      [(inner, outer)]
+    } else {
+      [(1.0, inner), (outer, 2.0)]
+    }
+
+    (tilt, azimuth, elevation) =
+      (180.0 * rng.float(), 120.0 * rng.float() - 60.0, 120.0 * rng.float() - 60.0)
+    shaded += compare_on_globe(spans, tilt, azimuth, elevation, day: 140.0 + 80.0 * rng.float())
+  }
+
+  expect shaded > 1000
+}
+
+test "a shadow stays even where it turns from rows to columns, and over a ring that's hidden" {
+  (outer, tilt, azimuth, elevation, day) = each(
+    (1.1218, 15.322, 31.534, -53.629, 162.013),
+    (1.10473, 159.019, -38.175, -22.579, 209.404),
+    (1.10691, 79.701, -34.171, 16.547, 214.837),
+  )
+  expect compare_on_globe([(1.0, 1.1), (outer, 2.0)], tilt, azimuth, elevation, day) > 0
+}
