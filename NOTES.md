@@ -10,16 +10,18 @@ None.
 4. Every shadow is where the Sun would put it, and no shadow makes anything brighter.
 5. The rings' unlit face shows only the light that gets through them: it's never brighter than the lit face, and an opaque ring is dark there.
 6. A planet that can't exist is refused with the reason, and a run that fails never damages my files.
+7. An unshadowed ring never shows a gap or a clump that I didn't give it.
 
 ## Other rules that a user would notice
 - Every shadow that one body casts on another is an eclipse, including the globe's on the rings and the rings' on the globe. Those that involve a moon are listed first.
 - From the Sun, the globe, the moons and opaque rings hide their own shadows exactly, so those are neither drawn nor listed. A translucent ring's shadow is seen through the ring, and is listed.
 - The rings have no thickness, so they fade as they close, and vanish when they're exactly edge-on.
+- A ring that's narrower than a pixel is an unbroken line at any opening, and so is its shadow. It gives each pixel just the light of the part that's in it, so the narrower it is the fainter, until it rounds to black.
 - By default the viewer is fixed in space, since that shows that the axis doesn't move.
 - The Sun is a point, and very far away, so shadows have sharp edges and there's no annular eclipse. The planet's orbit is a circle, and the views have no perspective.
 - A faint light from the viewer shows night sides and shadowed rings. Nothing else lights them: there's no glow from the rings on the globe, or from the globe on the rings.
 - At an exact equinox the rings get no sunlight, and cast no shadow. When they're edge-on only to the viewer, their shadow is still drawn and listed.
-- A shadow is visible if it changes a pixel by even one level in 255. So a larger `--size` can list an eclipse that a smaller one doesn't.
+- A shadow is visible if it changes a pixel by even one level in 255. So a larger `--size` can list an eclipse that a smaller one doesn't. A speck of shadow that covers less than about a thirteenth of a pixel may fall between the rays, and then it's neither drawn nor listed.
 - Where shadows overlap, the light is put down to the globe first, then the rings, and then the largest moon. A moon's shadow that's wholly inside the globe's or a larger moon's isn't listed.
 - The north pole is the one that the tilt is measured to, even past 90°. A moon with an inclination over 90° goes round backward.
 - By default, a view takes in the rings and the moons that orbit within 2 radii of their edge. A moon that's out of the view still casts shadows in it.

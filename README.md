@@ -42,12 +42,13 @@ Proved:
 - The axis points the same way all year: a viewer who is fixed in space sees it from exactly the same direction, and the same way up, on every day. That it has the tilt that was asked for is only tested.
 - A pixel counts toward an eclipse exactly when giving back the light that the shadow took would change its color. A view's eclipses are just those with at least one such pixel, and their counts are right. Tracing how much light each shadow takes, turning light into a color, putting the pixels on the plate and wording the list are only tested.
 - When the rings are edge-on to the viewer, the step that draws them adds nothing to a pixel, and hides nothing behind them. That the right viewpoints count as edge-on is only tested.
-- When the Sun is straight behind the viewer, tracing a line of sight records no shadow of the globe or of a moon. That the right viewpoints count as that is only tested.
+- When the Sun is straight behind the viewer, tracing a line of sight records no shadow cast by the globe or by a moon. That the right viewpoints count as being there is only tested.
 
 Only tested:
 - From the Sun, an opaque ring's shadow isn't listed, and a translucent ring's is. From anywhere, a pixel counts toward an eclipse only where a separate model sees that shadow.
 - Shadows fall where a separate model puts them, along 400,000 lines of sight, and don't make anything brighter.
 - The rings' unlit face is never brighter than the lit one, and nearly closed rings make a line and not a row of dots.
+- A ring that's narrower than a pixel gives each pixel the light of the part that's in it, at any opening, to within one level and a tenth of the ring's light nearby. Narrow rings and their shadows are even lines across the globe too.
 - Captions and labels don't cover anything in a view.
 - A run that fails leaves the old plate or the new one, and never overwrites the planet.
 

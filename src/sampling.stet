@@ -1,8 +1,9 @@
 // Chooses the rays that make up a pixel, and how much each one counts.
 //
 // A ring or its shadow can be far narrower than a pixel, and evenly spread rays would hit it at
-// some pixels and miss it at the next. So a sample stands for a short line. That's cut wherever it
-// crosses an edge, and each piece gets a ray of its own, which counts by the piece's length.
+// some pixels and miss it at the next. So near an edge, each sample stands for a row or a column of
+// its pixel, whichever crosses the edge more squarely. That line is cut at every edge, and each
+// piece gets a ray of its own, which counts by the piece's length.
 import arrays
 import vectors { vec3 }
 import ./eclipses { Exposure, Spot }
@@ -15,7 +16,8 @@ import ./solids { Solid }
 const sample_count = 13
 const lattice_step = 8
 
-// In pixels. It's a little more than the samples are apart, so nothing slips between them.
+// In pixels. Away from their edges, nearly closed rings are sampled along a beam this wide. It's a
+// little more than the samples are apart, so nothing slips between them.
 const beam_width = 4.0 / 13.0
 
 // In pixels. No ray is this far from its pixel's center, either across or down.
@@ -26,8 +28,13 @@ const reach = 0.5 + beam_width / 2.0
 const part_length = 4.0
 const max_parts = 32
 
+const north = vec3(0.0, 0.0, 1.0)
+
 // One pixel of a view.
-type Square { view: read Scene, center: Vector, width: F64 }
+type Square { view: read Scene, center: Vector, width: F64, cover: Cover = :no_ring }
+
+// What a pixel may show of the rings. `way` is along its rows or its columns, across their edges.
+type Cover = no_ring | no_edge | edges(way: Vector)
 
 // The line in the view from `point + way * low` to `point + way * high`. It includes `point`, and
 // `way` is a unit direction.
@@ -35,17 +42,16 @@ data Line { point: Vector, way: Vector, low: F64, high: F64 }
 
 pub fn expose(view: Scene, side: Int, column: Int, row: Int) -> Spot {
   width = 2.0 * view.field / F64(side)
-  square = Square { view, center: place(view, width, F64(column) + 0.5, F64(row) + 0.5), width }
-  shows_rings = square.may_show_rings()
+  square = Square(view, place(view, width, F64(column) + 0.5, F64(row) + 0.5), width)
   var exposure = Exposure()
   for sample in 0..sample_count {
     across = F64(column) + (F64(sample) + 0.5) / F64(sample_count)
     down = F64(row) + (F64(sample * lattice_step % sample_count) + 0.5) / F64(sample_count)
     point = place(view, width, across, down)
-    if shows_rings and view.rings_from_viewer is some(slant) {
-      square.gather_line(slant, square.beam(point), 1.0, edit exposure)
-    } else {
-      square.gather(point, 1.0, edit exposure)
+    match square.cover {
+      :no_ring => square.gather(point, 1.0, edit exposure)
+      :no_edge => square.gather_line(square.beam(point), 1.0, edit exposure)
+      :edges(way) => square.gather_strip(point, way, edit exposure)
     }
   }
 
@@ -57,21 +63,40 @@ fn place(view: Scene, width: F64, across: F64, down: F64) -> Vector {
   view.camera.point_at(across * width - view.field, view.field - down * width)
 }
 
-fn Square.may_show_rings(self) -> Bool {
-  slant = @view.rings_from_viewer else return false
-  if slant.is_clear() { return false }
+fn Square.new(view: Scene, center: Vector, width: F64) -> Square {
+  square = Square { view, center, width }
+  Square { ..square, cover: square.find_cover() }
+}
 
+fn Square.find_cover(self) -> Cover {
+  slant = @view.rings_from_viewer else return :no_ring
   corners = arrays.map([(-1.0, -1.0), (-1.0, 1.0), (1.0, -1.0), (1.0, 1.0)], ((x, y)) => {
     slant.landing(@center + @view.camera.point_at(x, y) * (reach * @width))
   })
 
-  not @view.hides(corners)
+  // All of the pixel is between these distances from the planet's center.
+  middle = slant.landing(@center)
+  outward = middle.normalize_or_zero()
+  var near = middle.length(), far = 0.0
+  for corner in corners {
+    near = min(near, max(corner.dot(outward), 0.0))
+    far = max(far, corner.length())
+  }
+
+  has_edges = not slant.edges_between(near * near, far * far).is_empty()
+  if (not has_edges and slant.crossing(@center) is none) or @view.hides(corners) { return :no_ring }
+  if has_edges { :edges(@steeper_way(middle, step => slant.landing(step))) } else { :no_edge }
+}
+
+// The rings as the viewer meets them, in a pixel that shows some.
+fn Square.slant(self) -> read Slant {
+  @view.rings_from_viewer else panic("no pixel shows edge-on rings")
 }
 
 // A short line through a sample, in the direction in which the rings are foreshortened.
 fn Square.beam(self, point: Vector) -> Line {
   eye = @view.camera
-  axis = eye.project(vec3(0.0, 0.0, 1.0)).normalize() else vectors.vec2(1.0, 0.0)
+  axis = eye.project(north).normalize() else vectors.vec2(1.0, 0.0)
   half = beam_width * @width / 2.0
   Line { point, way: eye.point_at(axis.x, axis.y), low: -half, high: half }
 }
@@ -96,8 +121,35 @@ fn Square.steeper_way(self, start: Vector, landing: fn(Vector) -> Vector) -> Vec
   if changes[0] > changes[1] { eye.right } else { eye.up }
 }
 
+// Gathers the light in a sample's own strip of the pixel, which runs along `way`.
+//
+// At the tip of a nearly closed ring, a line can graze the ring and run along inside it. So the
+// strip is split lengthwise wherever a line would just touch an edge, and such a line counts only
+// for as much as the ring is wide.
+fn Square.gather_strip(self, point: Vector, way: Vector, edit exposure: Exposure) {
+  slant = @slant()
+  half = @width / F64(2 * sample_count)
+  across = Line { point, way: way.cross(@view.camera.toward_viewer), low: -half, high: half }
+
+  // A line can only touch an edge where it comes closest to the planet, in the direction `aside`.
+  (start, along) = (slant.landing(point), slant.landing(way))
+  aside = along.cross(north).normalize_or_zero()
+  touches: List<F64> = if start.dot(along).abs() < 2.0 * @width * along.length_squared() {
+    step = slant.landing(across.way)
+    slant.cuts(aside * start.dot(aside), aside * step.dot(aside), -half, half)
+  } else {
+    []  // That's more than two pixels away.
+  }
+
+  across.each_piece(touches, (from, to, _) => {
+    line = @line(across.at((from + to) / 2.0), way)
+    @gather_line(line, (to - from) / across.length(), edit exposure)
+  })
+}
+
 // Gathers the light along a line, with a ray for each ring and each gap that it crosses.
-fn Square.gather_line(self, slant: Slant, line: Line, weight: F64, edit exposure: Exposure) {
+fn Square.gather_line(self, line: Line, weight: F64, edit exposure: Exposure) {
+  slant = @slant()
   stretch = slant.landing(line.way).length()
   line.each_piece(line.cuts(slant), (from, to, offset) => {
     share = (to - from) / line.length()
@@ -133,17 +185,19 @@ fn Square.line_across_shadows(self, ray: Ray) -> (Line, List<F64>)? {
 
   toward_viewer = @view.camera.toward_viewer
   point = ray.start + toward_viewer * hit.depth
-  normal = hit.solid.normal(point)
-  if normal.dot(@view.toward_sun) <= 0.0 { return none }
+  if hit.solid.normal(point).dot(@view.toward_sun) <= 0.0 { return none }
 
-  way = @steeper_way(slant.landing(point), step => {
+  // A mix of rows and columns wouldn't cover the pixel evenly, so its center decides if it can.
+  middle = hit.solid.facing_point(@center, toward_viewer) else point
+  normal = hit.solid.normal(middle)
+  way = @steeper_way(slant.landing(middle), step => {
     slant.landing(step - toward_viewer * (normal.dot(step) / normal.dot(toward_viewer)))
   })
 
-  // The ray's weight was measured for one ring or one gap in front, so the line stays behind that.
+  // The ray's weight was measured for one ring or one gap, so the line keeps to that.
   var line = @line(ray.start, way)
-  if @view.rings_from_viewer is some(front) {
-    for cut in line.cuts(front) {
+  if @cover is :edges(_) {
+    for cut in line.cuts(@slant()) {
       if cut <= 0.0 { line.low = cut } else { line.high = min(line.high, cut) }
     }
   }
@@ -192,10 +246,7 @@ fn Line.each_piece(self, cuts: [F64], visit: fn(F64, F64, F64)) {
 // A line in the view, as it lies on a solid body.
 data Track { line: Line, solid: Solid, toward_viewer: Vector }
 
-fn Track.at(self, t: F64) -> Vector? {
-  start = @line.at(t)
-  start + @toward_viewer * try @solid.exit(start, @toward_viewer)
-}
+fn Track.at(self, t: F64) -> Vector? { @solid.facing_point(@line.at(t), @toward_viewer) }
 
 // How far the line goes toward `end` before it leaves the body, and the point where it stops.
 fn Track.end_toward(self, end: F64) -> (F64, Vector)? {

@@ -47,6 +47,11 @@ pub fn Solid.exit(self, point: Vector, direction: Vector) -> F64? {
   if room > 0.0 { closest + (room / step.length_squared()).sqrt() } else { none }
 }
 
+// The point where that line leaves it, which is the one that's seen from that direction.
+pub fn Solid.facing_point(self, point: Vector, direction: Vector) -> Vector? {
+  point + direction * try @exit(point, direction)
+}
+
 pub fn Solid.shades(self, point: Vector, toward_sun: Vector) -> Bool {
   @exit(point, toward_sun) is some(distance) and distance > 0.0
 }
