@@ -29,4 +29,4 @@ None.
 - A pole's letter or a moon's name is left out if there's no empty sky for it. The small map of the orbit never follows the Sun, and is seen from at least 25° off its plane.
 - The plate's font has only ASCII and the degree sign. It leaves accents off, and draws a box for anything else. The printed list has names in full.
 - The plate is a PPM whatever it's called, and replaces any file of that name but the planet's own.
-- There are at most 1,000 views, and 100 million pixels in all of them. That takes a minute or two on four cores, and about 1.5 GB.
+- There are at most 1,000 views, and 100 million pixels in all of them. That takes a minute or two on four cores, and about 1.5 GB. Hundreds of rings take several times as long.
