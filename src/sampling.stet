@@ -4,7 +4,6 @@
 // some pixels and miss it at the next. So near an edge, each sample stands for a row or a column of
 // its pixel, whichever crosses the edge more squarely. That line is cut at every edge, and each
 // piece gets a ray of its own, which counts by the piece's length.
-import arrays
 import vectors { vec3 }
 import ./eclipses { Exposure, Spot }
 import ./rings { Slant }
@@ -70,12 +69,12 @@ fn Square.new(view: Scene, center: Vector, width: F64) -> Square {
 
 fn Square.find_cover(self) -> Cover {
   slant = @view.rings_from_viewer else return :no_ring
-  corners = arrays.map([(-1.0, -1.0), (-1.0, 1.0), (1.0, -1.0), (1.0, 1.0)], ((x, y)) => {
-    slant.landing(@center + @view.camera.point_at(x, y) * (reach * @width))
-  })
+  middle = slant.landing(@center)
+  rising = slant.landing(@view.camera.point_at(reach, reach) * @width)
+  falling = slant.landing(@view.camera.point_at(reach, -reach) * @width)
+  corners = [middle + rising, middle - rising, middle + falling, middle - falling]
 
   // All of the pixel is between these distances from the planet's center.
-  middle = slant.landing(@center)
   outward = middle.normalize_or_zero()
   var near = middle.length(), far = 0.0
   for corner in corners {
@@ -111,14 +110,13 @@ fn Square.line(self, point: Vector, way: Vector) -> Line {
 // `start` in the plane of the rings, and `landing` turns a step in the view into one in that plane.
 fn Square.steeper_way(self, start: Vector, landing: fn(Vector) -> Vector) -> Vector {
   eye = @view.camera
+  (across, down) = (landing(eye.right * (@width / 2.0)), landing(eye.up * (@width / 2.0)))
+  if radial_change(start, across) > radial_change(start, down) { eye.right } else { eye.up }
+}
 
-  // The most that the square of the radius changes in half a pixel.
-  changes = arrays.map([eye.right, eye.up], way => {
-    step = landing(way * (@width / 2.0))
-    2.0 * start.dot(step).abs() + step.length_squared()
-  })
-
-  if changes[0] > changes[1] { eye.right } else { eye.up }
+// The most that the square of the radius changes in a step from `start`, forward or back.
+fn radial_change(start: Vector, step: Vector) -> F64 {
+  2.0 * start.dot(step).abs() + step.length_squared()
 }
 
 // Gathers the light in a sample's own strip of the pixel, which runs along `way`.
