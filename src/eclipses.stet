@@ -12,7 +12,7 @@ pub data Eclipse { caster: Body, receiver: Body }
 pub data Loss { eclipse: Eclipse, light: Rgb }
 
 // The light that has been gathered for one pixel.
-pub type Exposure { light: Rgb, pub readonly losses: List<Loss> }
+pub type Exposure { pub readonly light: Rgb, pub readonly losses: List<Loss> }
 
 // A finished pixel, and the eclipses that darken it.
 pub data Spot { pixel: Pixel, eclipses: List<Eclipse> }

@@ -1,10 +1,15 @@
 // A plain model to compare the tracer with. It works in space and not in the planet's coordinates,
-// follows single rays, and calls nothing of the program's.
+// and follows single rays. All that it takes from the program is the patterns that are painted on
+// the clouds and the rings.
+import colors { Color }
 import random
+import shading { Rgb }
 import vectors { vec3 }
 import ./camera { Viewpoint }
+import ./clouds { Clouds }
 import ./eclipses { Eclipse }
-import ./planet { Moon, Planet, Ring }
+import ./planet { Band, Moon, Planet, Ring }
+import ./rings { Look }
 import ./sky { Vector }
 import ./solids { Body }
 
@@ -23,6 +28,8 @@ pub data Model {
   moons: List<Vector>,
   right: Vector,  // in the view
   way: Vector,    // that the viewer looks
+  clouds: Clouds,
+  ring_glows: List<F64>,  // the share of full sunlight that each ring sends to the viewer
 }
 
 pub fn Model.new(world: Planet, viewpoint: Viewpoint, day: F64) -> Model {
@@ -37,14 +44,40 @@ pub fn Model.new(world: Planet, viewpoint: Viewpoint, day: F64) -> Model {
   season = 360.0 * day / world.year
   around = viewpoint.azimuth + if viewpoint.follows_sun { season } else { 0.0 }
   above = viewpoint.elevation
+  sun = turned(x, z, season)
+  way = -vec3(cos(around) * cos(above), sin(around) * cos(above), sin(above))
   Model {
     world,
     axis,
-    sun: turned(x, z, season),
+    sun,
     moons,
     right: vec3(-sin(around), cos(around), 0.0),
-    way: -vec3(cos(around) * cos(above), sin(around) * cos(above), sin(above)),
+    way,
+    clouds: Clouds(world),
+    ring_glows: world.rings.map(ring => 1.3 * scattered(ring, -way.dot(axis), sun.dot(axis))),
   }
+}
+
+// A ring's optical depth, which is infinite if it's opaque.
+fn depth(ring: Ring) -> F64 { -(1.0 - ring.opacity).ln() }
+
+// The share of a ray that gets so deep. `sine` is that of its angle to the ring.
+fn surviving(deep: F64, sine: F64) -> F64 { (-deep / sine.abs()).exp() }
+
+// The program has a formula for each face. This has none: it follows many lines of sight into the
+// ring until each ends on a particle, and adds up the sunlight that gets to those.
+fn scattered(ring: Ring, view_sine: F64, sun_sine: F64) -> F64 {
+  count = 4000
+  var total = 0.0
+  for line in 0..count {
+    from_viewer = -view_sine.abs() * ((F64(line) + 0.5) / F64(count)).ln()
+    if from_viewer >= depth(ring) { continue }  // This one goes right through.
+
+    from_sun = if view_sine * sun_sine > 0.0 { from_viewer } else { depth(ring) - from_viewer }
+    total += surviving(from_sun, sun_sine)
+  }
+
+  total / F64(count)
 }
 
 // The least t above 0 at which a·t² + 2b·t + c is 0.
@@ -59,8 +92,8 @@ fn Model.form(self, a: Vector, b: Vector) -> F64 {
   a.dot(b) + a.dot(@axis) * b.dot(@axis) * ((1.0 - @world.flattening).powi(-2) - 1.0)
 }
 
-fn Model.ring_at(self, point: Vector) -> Ring? {
-  @world.rings.first_where(ring => ring.inner < point.length() < ring.outer)
+fn Model.ring_at(self, point: Vector) -> Size? {
+  @world.rings.find_where(ring => ring.opacity > 0.0 and ring.inner < point.length() < ring.outer)
 }
 
 // Every body that a ray meets, with the nearest first.
@@ -82,31 +115,124 @@ fn Model.met(self, from: Vector, way: Vector) -> List<(F64, Body)> {
   met.sorted_by(((distance, _)) => distance)
 }
 
-// The shadows that can be seen `x` right of and `y` above the middle of the view. Moons are listed
-// from the largest.
-pub fn Model.shadows(self, x: F64, y: F64) -> Set<Eclipse> {
-  from = @right * x + @right.cross(@way) * y - @way * 10.0
-  var found = Set<Eclipse>()
-  for (t, receiver) in @met(from, @way) {
+pub fn Model.up(self) -> Vector { @right.cross(@way) }
+
+// A place that's in sight. `unhidden` is the share of its light that any ring in front lets by.
+data Place { body: Body, point: Vector, unhidden: F64 }
+
+// What's seen `x` right of and `y` above the middle of the view, with the nearest first.
+fn Model.places(self, x: F64, y: F64) -> List<Place> {
+  from = @right * x + @up() * y - @way * 10.0
+  var places = List<Place>(), unhidden = 1.0
+  for (t, body) in @met(from, @way) {
     point = from + @way * t
-    is_day = match receiver {
-      :globe => @form(point, @sun) > 0.0
-      :moon(index) => (point - @moons[index]).dot(@sun) > 0.0
-      :rings => true
-    }
+    places.push(Place { body, point, unhidden })
+    if body != :rings { break }
 
-    casters = @met(point, @sun).map(((_, body)) => body).filter(body => is_day and body != receiver)
-    for caster in [Body.globe, Body.rings, Body.moon(0), Body.moon(1)] {
-      if casters.has(caster) {
-        found.add(Eclipse { caster, receiver })
-        if caster != :rings { break }
-      }
-    }
+    ring = @world.rings[@ring_at(point) else panic("it met a ring")]
+    if ring.opacity == 1.0 { break }
+    unhidden = surviving(depth(ring), @way.dot(@axis))
+  }
 
-    if receiver != :rings or @ring_at(point)?.opacity == some(1.0) { break }
+  places
+}
+
+// Which way is up on the globe or a moon. A ring has no such way, since either face can be lit.
+fn Model.normal(self, place: Place) -> Vector? {
+  match place.body {
+    :globe => {
+      extra = place.point.dot(@axis) * ((1.0 - @world.flattening).powi(-2) - 1.0)
+      (place.point + @axis * extra).normalize()
+    }
+    :moon(index) => (place.point - @moons[index]).normalize()
+    :rings => none
+  }
+}
+
+// The bodies that take a place's sunlight, in the order in which it's put down to them.
+fn Model.casters(self, place: Place) -> List<Body> {
+  if @normal(place) is some(up) and up.dot(@sun) <= 0.0 { return [] }
+
+  var casters = @met(place.point, @sun).map(((_, body)) => body).filter(body => body != place.body)
+  casters.sort_by(body => match body {
+    :globe => (0, 0.0)
+    :rings => (1, 0.0)
+    :moon(index) => (2, -@world.moons[index].radius)
+  })
+
+  if casters.find_where(body => body != :rings) is some(solid) { casters.truncate(solid + 1) }
+  casters
+}
+
+// The shadows that can be seen `x` right of and `y` above the middle of the view.
+pub fn Model.shadows(self, x: F64, y: F64) -> Set<Eclipse> {
+  var found = Set<Eclipse>()
+  for place in @places(x, y) {
+    for caster in @casters(place) { found.add(Eclipse { caster, receiver: place.body }) }
   }
 
   found
+}
+
+// How a place looks. It sends the viewer these shares of full sunlight, and of his own faint light.
+data Surface { color: Rgb, sunlit: F64, filled: F64 }
+
+fn paint(color: Color) -> Rgb { shading.srgb(color.rgba >> 8) }
+
+fn Model.surface(self, place: Place) -> Surface {
+  up = @normal(place) else {
+    index = @ring_at(place.point) else panic("it met a ring")
+    ring = @world.rings[index]
+    return Surface {
+      color: Look { color: paint(ring.color), brightness: 0.0 }.color_at(place.point),
+      sunlit: @ring_glows[index],
+      filled: 1.0 - surviving(depth(ring), @way.dot(@axis)),
+    }
+  }
+
+  color = if place.body is :moon(index) {
+    paint(@world.moons[index].color)
+  } else {
+    @clouds.color(turned(up, vec3(1.0, 0.0, 0.0), @world.tilt))
+  }
+
+  Surface { color, sunlit: max(up.dot(@sun), 0.0), filled: (1.0 - up.dot(@way)) / 2.0 }
+}
+
+// The share of the sunlight on its way to a point that gets past a body which is in the way.
+fn Model.let_through(self, caster: Body, point: Vector) -> F64 {
+  if caster != :rings { return 0.0 }
+
+  sine = @sun.dot(@axis)
+  index = @ring_at(point + @sun * (-point.dot(@axis) / sine)) else panic("a ring is in the way")
+  surviving(depth(@world.rings[index]), sine)
+}
+
+// The light that gets to the viewer, and what each shadow keeps from him.
+pub data Light { arriving: Rgb = shading.black, withheld: Map<Eclipse, Rgb> = Map() }
+
+// The light from `x` right of and `y` above the middle of the view.
+pub fn Model.light(self, x: F64, y: F64) -> Light {
+  var light = Light {}
+  for place in @places(x, y) {
+    Surface { color, sunlit, filled } = @surface(place)
+    var sunlight = color * F32(sunlit * place.unhidden)
+    for caster in @casters(place) {
+      rest = sunlight * F32(@let_through(caster, place.point))
+      light.withheld[Eclipse { caster, receiver: place.body }] = sunlight - rest
+      sunlight = rest
+    }
+
+    fill = shading.rgb(0.012, 0.016, 0.026) * F32(filled * place.unhidden)
+    light.arriving += sunlight + color * fill
+  }
+
+  light
+}
+
+// The most that two lights differ by, in red, green or blue.
+pub fn difference(a: Rgb, b: Rgb) -> F32 {
+  max((a.r - b.r).abs(), max((a.g - b.g).abs(), (a.b - b.b).abs()))
 }
 
 // It has two moons that are clear of any rings from 2.2 to 2.5, or beyond 3.4.
@@ -129,4 +255,51 @@ pub fn random_planet(edit rng: random.Rng, rings: List<Ring>) -> Planet {
     rings,
     moons,
   }
+}
+
+// Each ring is wide or narrow, and has one of these opacities. The first may touch the globe.
+pub fn random_rings(edit rng: random.Rng, opacities: [F64]) -> List<Ring> {
+  var rings = List<Ring>()
+  for (inner, room) in [(1.0 + 0.02 * F64(rng.below(2)), 0.02), (2.2, 0.3), (3.4, 0.4)] {
+    outer = inner + room * 0.1.powi(rng.below(3))
+    rings.push(Ring { inner, outer, opacity: opacities[rng.below(opacities.size)] })
+  }
+
+  rings
+}
+
+fn random_color(edit rng: random.Rng) -> Color {
+  colors.rgb(u8(40 + rng.below(200)), u8(40 + rng.below(200)), u8(40 + rng.below(200)))
+}
+
+// Each part of it has its own color, its rings are anything from clear to opaque, and its rings and
+// moons come in any order.
+pub fn colorful_planet(edit rng: random.Rng) -> Planet {
+  world = random_planet(edit rng, [])
+  var rings = random_rings(edit rng, [0.0, 0.05, 0.4, 0.9, 1.0]), moons: List<Moon> = world.moons
+  rings.push(Ring {
+    inner: 1.1,
+    outer: 1.1 + 1.1 * rng.float(),
+    opacity: min(1.3 * rng.float(), 1.0),
+  })
+
+  for edit ring in rings { ring.color = random_color(edit rng) }
+  for edit moon in moons { moon.color = random_color(edit rng) }
+  rng.shuffle(edit rings)
+  rng.shuffle(edit moons)
+  bands = [(-50.0, -20.0), (30.0, 90.0)].map(((from, to)) => {
+    Band { from, to, color: random_color(edit rng) }
+  })
+
+  Planet { ..world, color: random_color(edit rng), bands, rings, moons }
+}
+
+// He's fixed in space or goes round with the Sun, and one time in eight he has it right behind him.
+pub fn random_viewpoint(edit rng: random.Rng, field: F64) -> Viewpoint {
+  if rng.below(8) == 0 {
+    return Viewpoint { azimuth: 0.0, elevation: 0.0, follows_sun: true, field }
+  }
+
+  (azimuth, elevation) = (720.0 * rng.float() - 360.0, 180.0 * rng.float() - 90.0)
+  Viewpoint { azimuth, elevation, follows_sun: rng.below(2) == 0, field }
 }

@@ -2,7 +2,7 @@ import random
 import shading
 import ./camera { Viewpoint }
 import ./eclipses { Eclipse }
-import ./model { Model, random_planet }
+import ./model { Model, random_planet, random_rings }
 import ./planet { Moon, Planet, Ring }
 import ./sky
 import ./solids { Body }
@@ -186,17 +186,6 @@ test "no shadow makes anything brighter" (tilt: u8, day: u8, azimuth: u8, elevat
   shaded = view_from(Planet { ..world, moons: [far] }, around, above, F64(day))
   expect sky.toward_sun(world, F64(day)).dot(sky.moon_position(far, F64(day))) > 999.0
   expect List.filled_by(3600, at => at).all(at => shaded.pixels[at].green <= bare.pixels[at].green)
-}
-
-// Each ring is wide or narrow, and has one of these opacities. The first may touch the globe.
-fn random_rings(edit rng: random.Rng, opacities: [F64]) -> List<Ring> {
-  var rings = List<Ring>()
-  for (inner, room) in [(1.0 + 0.02 * F64(rng.below(2)), 0.02), (2.2, 0.3), (3.4, 0.4)] {
-    outer = inner + room * 0.1.powi(rng.below(3))
-    rings.push(Ring { inner, outer, opacity: opacities[rng.below(opacities.size)] })
-  }
-
-  rings
 }
 
 test "from the Sun, only a translucent ring's shadow is ever seen" {

@@ -1,5 +1,5 @@
 import random
-import ./model { Model, random_planet }
+import ./model { Model, colorful_planet, difference, random_planet, random_viewpoint }
 import ./planet { Ring }
 
 test "every shadow is where the model puts it" {
@@ -25,4 +25,33 @@ test "every shadow is where the model puts it" {
   }
 
   expect kinds.size == 12  // Each of the four bodies has shaded each of the others.
+}
+
+// The model's sum for a ring is good to one part in 8,000.
+const leeway: F32 = 0.0003
+
+test "each ray gets as much light as the model gives it, and each shadow takes as much" {
+  var rng = random.new(6), kinds = Set<Eclipse>()
+  for _ in 0..400 {
+    (world, viewpoint) = (colorful_planet(edit rng), random_viewpoint(edit rng, field: 4.0))
+    day = if rng.below(10) == 0 { 50.0 * F64(rng.below(4)) } else { 200.0 * rng.float() }
+    (view, plain) = (Scene(world, viewpoint, day), Model(world, viewpoint, day))
+    for _ in 0..500 {
+      reach = [1.5, 4.0][rng.below(2)]
+      (x, y) = (reach * (2.0 * rng.float() - 1.0), reach * (2.0 * rng.float() - 1.0))
+      var exposure = Exposure()
+      view.trace(view.ray(view.camera.point_at(x, y)), 1.0, edit exposure)
+      expected = plain.light(x, y)
+      expect difference(exposure.light, expected.arriving) < leeway
+
+      losses = Map.of(exposure.losses, loss => (loss.eclipse, loss.light))
+      for eclipse in losses.keys() + expected.withheld.keys() {
+        wanted = expected.withheld.get(eclipse) else shading.black
+        expect difference(losses.get(eclipse) else shading.black, wanted) < leeway
+        if wanted.g > 0.05 { kinds.add(eclipse) }
+      }
+    }
+  }
+
+  expect kinds.size == 12
 }
