@@ -1,7 +1,7 @@
 # Notes
 
 ## Open questions about the spec
-None.
+- Is an eighth of a pixel small enough for a shadow to go unlisted? The rule below says about a thirteenth, but the gaps between the rays are larger than that. Of 400 places in a pixel, a round shadow with a tenth of its area is missed at 6, and one with an eighth at none. A shadow that's missed isn't drawn either, so the list still matches the plate. More rays would be slower and would change every plate and its counts, so neither the rule nor the program has been changed.
 
 ## Rules that must always hold
 1. The axis points the same way in space all year.

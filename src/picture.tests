@@ -1,8 +1,11 @@
 import random
-import shading
+import shading { Rgb }
 import ./camera { Viewpoint }
+import ./canvas { Pixel }
 import ./eclipses { Eclipse }
-import ./model { Model, random_planet, random_rings }
+import ./model {
+  Light, Model, colorful_planet, difference, random_planet, random_rings, random_viewpoint,
+}
 import ./planet { Moon, Planet, Ring }
 import ./sky
 import ./solids { Body }
@@ -292,4 +295,130 @@ test "each 3° of a narrow ring has within a quarter of the average light" {
   average = stretches.sum() / 120.0
   expect average > 0.0
   for light in stretches { expect 0.75 <= light / average <= 1.25 }
+}
+
+// The model's light along rays that are evenly spread over a square about the middle of a pixel.
+// It's `span` pixels wide.
+fn Model.rays_in(
+  self,
+  field: F64,
+  side: Int,
+  at: Int,
+  count: Size,
+  span: F64 = 1.0,
+) -> List<Light> {
+  pixel_width = 2.0 * field / F64(side)
+  List.filled_by(count, ray => {
+    across = F64(at % side) + 0.5 + span * ((F64(ray) + 0.5) / F64(count) - 0.5)
+    down = F64(at / side) + 0.5 + span * ((0.5 + F64(ray) * golden_ratio).floor_mod(1.0) - 0.5)
+    @light(across * pixel_width - field, field - down * pixel_width)
+  })
+}
+
+const golden_ratio = 1.618033988749895
+
+fn average_of(lights: [Rgb]) -> Rgb {
+  var total = shading.black
+  for light in lights { total += light }
+  total / F32(lights.size)
+}
+
+fn levels_apart(a: Pixel, b: Pixel) -> Int {
+  max((Int(a.red) - b.red).abs(), max((Int(a.green) - b.green).abs(), (Int(a.blue) - b.blue).abs()))
+}
+
+// The shadows that darken a pixel by two levels or more, and do so over at least a seventh of it.
+fn plainly_seen(rays: [Light]) -> List<Eclipse> {
+  light = average_of(rays.map(ray => ray.arriving))
+  Set.of(rays.flat_map(ray => ray.withheld.keys())).keys().filter(eclipse => {
+    losses = rays.map(ray => ray.withheld.get(eclipse) else shading.black)
+    lost = average_of(losses)
+    levels_apart(Pixel.of(light), Pixel.of(light + lost)) >= 2
+      and losses.all(loss => loss.g <= 7.0 * lost.g)
+  })
+}
+
+test "a shadow that the model plainly sees in a pixel is counted there, and listed" {
+  set_time_limit(120s)
+  var rng = random.new(7), kinds = Set<Eclipse>()
+  for _ in 0..500 {
+    (world, field) = (colorful_planet(edit rng), 1.0 + 3.0 * rng.float())
+    viewpoint = random_viewpoint(edit rng, field)
+    (day, side) = (100.0 * rng.float(), 16 + rng.below(9))
+    (view, plain) = (Scene(world, viewpoint, day), Model(world, viewpoint, day))
+    var counts = Map<Eclipse, Int>()
+    for at in 0..side * side {
+      for eclipse in plainly_seen(plain.rays_in(field, side, at, count: 144)) {
+        expect sampling.expose(view, side, at % side, at / side).eclipses.has(eclipse)
+        counts.increment(eclipse)
+      }
+    }
+
+    listed = render(view, side).sightings
+    for eclipse, count in counts {
+      expect listed.any(sighting => sighting.eclipse == eclipse and sighting.pixel_count >= count)
+      kinds.add(eclipse)
+    }
+  }
+
+  expect kinds.size == 12
+}
+
+// Whether a pixel is within a level of the model's average. By an edge, it may instead be out by a
+// quarter of the contrast there. On the rings, a pixel's own rays go up to a sixth of a pixel
+// outside it, so an edge that's so near counts too.
+fn Model.agrees_on(self, pixel: Pixel, field: F64, side: Int, at: Int, ray_count: Size) -> Bool {
+  wanted = average_of(@rays_in(field, side, at, ray_count).map(ray => ray.arriving))
+  if levels_apart(pixel, Pixel.of(wanted)) <= 1 { return true }
+
+  var darkest = wanted, brightest = wanted
+  for ray in @rays_in(field, side, at, ray_count, span: 8.0 / 6.0) {
+    (darkest, brightest) = (darkest.min(ray.arriving), brightest.max(ray.arriving))
+  }
+
+  shown = shading.srgb((u32(pixel.red) << 16) | (u32(pixel.green) << 8) | u32(pixel.blue))
+  difference(shown, wanted) <= difference(darkest, brightest) / 4.0
+}
+
+// The model's axis is one direction in space that takes no day. So this also checks that the
+// outline, the bands and the rings are drawn about that axis, whether or not the viewer goes round.
+test "on any day and from anywhere, each pixel has the light that the model gives it" {
+  set_time_limit(120s)
+  var rng = random.new(8)
+  for _ in 0..150 {
+    (world, field) = (colorful_planet(edit rng), 0.5 + 3.5 * rng.float())
+    viewpoint = random_viewpoint(edit rng, field)
+    (day, side) = (200.0 * rng.float(), 16 + rng.below(9))
+    plain = Model(world, viewpoint, day)
+    for at, pixel in render(Scene(world, viewpoint, day), side).pixels {
+      // It takes the model more rays to find a narrow ring.
+      expect [89, 28_657].any(count => plain.agrees_on(pixel, field, side, at, count))
+    }
+  }
+}
+
+test "a round shadow an eighth of a pixel in area is listed wherever in a pixel it falls" {
+  // The moon is out of the view. Its shadow moves by a twentieth of a pixel at each step.
+  step = (0.005 / 9.0).to_degrees()
+  for at in 0..20 * 20 {
+    speck = Moon {
+      ..moon(9.0, step * F64(at / 20), radius: 0.02),
+      inclination: 90.0,
+      node: step * F64(at % 20),
+    }
+
+    viewpoint = Viewpoint { azimuth: 0.0, elevation: 7.0, field: 0.8 }
+    expect render(Scene(with_moons([speck]), viewpoint, 0.0), 16).listed()
+      == only([(:moon(0), :globe)])
+  }
+}
+
+test "a shadow on a ring that's narrower than a pixel is counted all along it" {
+  ring = Ring { inner: 2.08, outer: 2.08 + each(0.01, 0.001), opacity: 0.9 }
+
+  // The Sun is 5° up, so the globe shades just under 2 radii of the ring, which is 20 rows. The
+  // ring's curve takes it into another column twice on each side.
+  view = view_from(Planet { ..upright, tilt: 5.0, rings: [ring] }, 90.0, 85.0, day: 90.0)
+  shadow = view.sightings.first_where(seen => seen.eclipse.receiver == :rings)
+  expect shadow?.pixel_count == 24
 }
