@@ -59,6 +59,46 @@ test "the rings' shadow falls on the winter hemisphere, and is darker for a dens
   expect bare.pixels[..30 * 60] == dense.pixels[..30 * 60]
 }
 
+test "the unlit face is drawn darker than the lit one, and has no sunlight if it's opaque" (
+  day: u8,
+  azimuth: u8,
+) {
+  opacity = each(0.1, 0.6, 1.0)
+  (world, around) = (ringed(90.0, opacity), 20.0 + F64(azimuth % 141))
+
+  // The Sun is as far behind the rings on one day as it's in front on the other, so the globe's
+  // shadow on them is the same. At the equinox they get no sunlight.
+  summer = 20.0 + F64(day % 141)
+  lit = view_from(world, around, 0.0, summer)
+  unlit = view_from(world, around, 0.0, 360.0 - summer)
+  sunless = view_from(world, around, 0.0)
+  var darker_count = 0
+  for at in 0..60 * 60 {
+    (x, y) = (at % 60, at / 60)
+    if F64(x - 30).hypot(F64(y - 30)) < 12.0 { continue }  // the globe
+
+    expect sunless.green(x, y) <= unlit.green(x, y) <= lit.green(x, y)
+    if opacity == 1.0 { expect unlit.pixels[at] == sunless.pixels[at] }
+    if unlit.green(x, y) < lit.green(x, y) { darker_count += 1 }
+  }
+
+  expect darker_count > 0
+  expect (unlit.green(30, 10) > sunless.green(30, 10)) == (opacity < 1.0)
+}
+
+test "an opaque ring lets no sunlight through to the globe" {
+  // This view is all of the winter hemisphere, and all within the ring's shadow.
+  viewpoint = Viewpoint { azimuth: 90.0, elevation: -60.0, field: 0.2 }
+  wide = Planet { ..upright, tilt: 30.0, rings: [Ring { inner: 1.0, outer: 5.0, opacity: 1.0 }] }
+  shaded = render(Scene(wide, viewpoint, 90.0), 16)
+
+  // A moon as large as the planet shows what no sunlight looks like.
+  blocker = Moon { ..moon(9.0, 0.0, radius: 1.0), inclination: 30.0 }
+  dark = render(Scene(Planet { ..wide, rings: [], moons: [blocker] }, viewpoint, 90.0), 16)
+  expect shaded.pixels == dark.pixels and shaded.green(8, 8) < 40
+  expect shaded.sightings.map(seen => seen.pixel_count) == [16 * 16]
+}
+
 test "the globe shows through a thin ring, and hides the far side of a dense one" {
   (bare, dense) = (view_from(upright, 0.0, 15.0), view_from(ringed(0.0, 1.0), 0.0, 15.0))
   expect bare.green(30, 35) > view_from(ringed(0.0, 0.2), 0.0, 15.0).green(30, 35) > 100

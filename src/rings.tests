@@ -63,3 +63,10 @@ test "a ray meets the ring that it's on, whatever their order" {
   expect [0.5, 1.2, 1.7, 2.5, 3.5, 4.5].map(x => slant.crossing(vec3(x, 0.0, 0.0))?.ring)
     == [none, 1, none, 2, 0, none]
 }
+
+test "ringlets never dim a ring enough to pass for a gap" (thousandths: u16) {
+  look = Look { color: shading.gray(1.0), brightness: 1.0 }
+  radius = 1.0 + F64(thousandths) / 1000.0
+  color = look.color_at(vec3(radius, 0.0, 0.0))
+  expect 0.7 <= color.g <= 1.0 and color == look.color_at(vec3(0.0, -radius, 0.0))
+}
