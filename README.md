@@ -19,7 +19,7 @@ The last one prints:
       Day 300: Sun over 29.7°N, never sets beyond 60.3°N
       Rings: lit face
       * Shadow of Ember on the globe (1,419 pixels)
-      * Shadow of the rings on the globe (8,399 pixels)
+      * Shadow of the rings on the globe (8,405 pixels)
       * Shadow of the globe on the rings (8,305 pixels)
 
 `--help` lists the options. With `--azimuth 0 --elevation 0`, any planet's rings are exactly edge-on. The exit code is 2 for a bad planet or option, and 3 if the plate or the list couldn't be written.

@@ -1,3 +1,4 @@
+import colors
 import random
 import shading { Rgb }
 import ./camera { Viewpoint }
@@ -122,6 +123,53 @@ test "edge-on rings leave the sky black when the Sun lights them" {
   expect view.extent() == (20, 20)
 }
 
+test "from anywhere in their plane, the rings only darken pixels, and only those in their shadow" {
+  var rng = random.new(9), shaded_count = 0
+  for _ in 0..300 {
+    (world, day) = (colorful_planet(edit rng), 100.0 * rng.float())
+
+    // Stands over a point of the equator, which is `around` from where that crosses the orbit.
+    (around, tilt) = ((360.0 * rng.float()).to_radians(), world.tilt.to_radians())
+    (azimuth, follows_sun) = ((around.sin() * tilt.cos()).atan2(around.cos()), rng.below(2) == 0)
+    viewpoint = Viewpoint {
+      azimuth: (azimuth.to_degrees() - if follows_sun { 3.6 * day } else { 0.0 }).floor_mod(360.0),
+      elevation: (-around.sin() * tilt.sin()).asin().to_degrees(),
+      follows_sun,
+      field: 1.0 + 3.0 * rng.float(),
+    }
+
+    (view, side) = (Scene(world, viewpoint, day), 16 + rng.below(20))
+    bare = render(Scene(Planet { ..world, rings: [] }, viewpoint, day), side)
+    drawn = render(view, side)
+    for at, pixel in drawn.pixels {
+      if pixel == bare.pixels[at] { continue }
+
+      Pixel { red, green, blue } = bare.pixels[at]
+      expect pixel.red <= red and pixel.green <= green and pixel.blue <= blue
+
+      spot = sampling.expose(view, side, at % side, at / side)
+      expect spot.eclipses.any(eclipse => eclipse.caster == :rings)
+      shaded_count += 1
+    }
+
+    expect drawn.pixels[side / 2 * side + side / 2] != canvas.black
+  }
+
+  expect shaded_count > 1000
+}
+
+test "the shadow of edge-on rings is listed with just the pixels that they change" {
+  world = Planet {
+    ..ringed(20.0, each(0.3, 1.0)),
+    color: each(upright.color, colors.rgb(0, 200, 0)),
+  }
+
+  bare = view_from(Planet { ..world, rings: [] }, 0.0, 0.0, day: 50.0)
+  view = view_from(world, 0.0, 0.0, day: 50.0)
+  changed = List.filled_by(3600, at => at).count(at => bare.pixels[at] != view.pixels[at])
+  expect view.sightings.map(sighting => sighting.pixel_count) == [changed]
+}
+
 test "nearly closed rings are an unbroken line, and not a row of dots" {
   view = view_from(ringed(each(10.0, 26.7, 45.0), 1.0), each(0.05, 0.2, 1.0), 0.0, day: 90.0)
   columns = List.filled_by(60, x => List.filled_by(60, y => view.green(x, y)).max() else 0)
@@ -220,6 +268,14 @@ test "a far moon's eclipse is listed with just the pixels that the moon changes"
 }
 
 test "no shadow makes anything brighter" (tilt: u8, day: u8, azimuth: u8, elevation: i8) {
+  compare_with_moon_shadow(tilt, day, azimuth, elevation)
+}
+
+test "a moon's shadow makes nothing brighter where its edge meets that of the rings' shadow" {
+  compare_with_moon_shadow(tilt: 204, day: 187, azimuth: 92, elevation: 6)
+}
+
+fn compare_with_moon_shadow(tilt: u8, day: u8, azimuth: u8, elevation: i8) {
   world = ringed(F64(tilt % 181), 0.5)
 
   // This moon keeps between the Sun and the planet, out of the view.

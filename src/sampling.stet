@@ -4,12 +4,13 @@
 // some pixels and miss it at the next. So near an edge, each sample stands for a row or a column of
 // its pixel, whichever crosses the edge more squarely. That line is cut at every edge, and each
 // piece gets a ray of its own, which counts by the piece's length.
+import shading { Rgb }
 import vectors { vec3 }
 import ./eclipses { Exposure, Spot }
 import ./rings { Slant }
 import ./scene { Ray, Scene }
 import ./sky { Vector }
-import ./solids { Solid }
+import ./solids { Body, Solid }
 
 // Each pixel is sampled on a Fibonacci lattice, which is evenly spread in every direction.
 const sample_count = 13
@@ -164,15 +165,38 @@ fn Square.gather_line(self, line: Line, weight: F64, edit exposure: Exposure) {
   })
 }
 
-// Gathers the light at a point. If the edges of the rings' shadows fall near it, its weight is
-// shared out among rays on each side of them.
+// Gathers the light at a point.
 fn Square.gather(self, point: Vector, weight: F64, edit exposure: Exposure) {
   ray = @view.ray(point)
-  (line, cuts) = @line_across_shadows(ray) else return @view.trace(ray, weight, edit exposure)
+  @view.trace(ray, weight, edit exposure, ring_shade: @average_ring_shade(ray))
+}
+
+// If the edges of the rings' shadows fall near a ray, this sends a ray to each side of them, and
+// returns the share of all their sunlight that's stopped. Those rays only dim this one. Their own
+// light may be from a brighter place, so gathering it could make a shadow brighten the pixel.
+fn Square.average_ring_shade(self, ray: Ray) -> Rgb? {
+  (line, cuts) = try @line_across_shadows(ray)
+  here = try @view.daylight(ray)
+  if here.shade.blocker == some(Body.globe) { return none }
+
+  var lost = shading.black, total = shading.black
   line.each_piece(cuts, (from, to, offset) => {
-    moved = @view.ray(line.at(from + (to - from) * offset))
-    @view.trace(moved, weight * (to - from) / line.length(), edit exposure)
+    there = @view.daylight(@view.ray(line.at(from + (to - from) * offset))) else return
+    if there.body != here.body { return }
+
+    // Light that gets past the rings only to meet another shadow mustn't make this one paler.
+    var stopped = there.shade.stopped
+    if there.shade.blocker != here.shade.blocker { stopped = stopped.max(here.shade.stopped) }
+
+    light = there.light * F32((to - from) / line.length())
+    lost += light.times(stopped)
+    total += light
   })
+
+  if total == shading.black { return none }
+
+  // A surface may have no red, green or blue to lose.
+  lost.over(total.map(light => if light > 0.0 { light } else { 1.0 }))
 }
 
 // A line through the ray, on the body that it hits, and where the edges of the rings' shadows cut

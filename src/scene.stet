@@ -4,7 +4,7 @@ import ./camera { Camera, Field, Viewpoint }
 import ./clouds { Clouds }
 import ./eclipses { Eclipse, Exposure }
 import ./planet { Planet }
-import ./rings { Look, Slant }
+import ./rings { Crossing, Look, Slant }
 import ./sky { Day, Vector }
 import ./solids { Body, Solid }
 
@@ -66,8 +66,10 @@ pub fn Scene.ray(self, start: Vector) -> Ray { Ray { start, hit: @nearest_hit(st
 // Gathers the light along a ray, and counts it `weight` times.
 //
 // What's in sight and what's in shadow are both decided on this one line. If either were taken from
-// beside it, a shadow could show through the body that hides it.
-pub fn Scene.trace(self, ray: Ray, weight: F64, edit exposure: Exposure) {
+// beside it, a shadow could show through the body that hides it. But a ray may stand for a stretch
+// that's partly in the rings' shadow. Then `ring_shade` is the share of that stretch's sunlight
+// which other rays have seen the rings stop.
+pub fn Scene.trace(self, ray: Ray, weight: F64, edit exposure: Exposure, ring_shade: Rgb? = none) {
   // From the Sun, no shadow of the globe or of a moon is ever recorded.
   claim before Exposure.withhold(_, eclipse, _) { not @is_from_sun or eclipse.caster == :rings }
 
@@ -75,13 +77,48 @@ pub fn Scene.trace(self, ray: Ray, weight: F64, edit exposure: Exposure) {
   Hit { solid, depth } = ray.hit else return
   point = ray.start + @camera.toward_viewer * depth
   normal = solid.normal(point)
-  surface = if solid.body is :moon(index) { @moon_colors[index] } else { @clouds.color(normal) }
-  color = surface * F32(weight * unhidden)
+  color = @color_of(solid.body, normal) * F32(weight * unhidden)
   exposure.add(color * fill_light * F32(0.5 + 0.5 * normal.dot(@camera.toward_viewer)))
   sun_height = normal.dot(@toward_sun)
   if sun_height > 0.0 {
-    @add_sunlight(color * F32(sun_height), solid.body, point, unhidden, edit exposure)
+    var shade = @shade(solid.body, point, unhidden)
+    if ring_shade is some(stopped) { shade.stopped = stopped }
+    shade.share_out(color * F32(sun_height), solid.body, edit exposure)
   }
+}
+
+fn Scene.color_of(self, body: Body, normal: Vector) -> Rgb {
+  if body is :moon(index) { @moon_colors[index] } else { @clouds.color(normal) }
+}
+
+// A place on a solid body's day side. `light` is what it would send to the viewer in full sun.
+pub data Daylight { body: Body, light: Rgb, shade: Shade }
+
+// The place where a ray ends. Returns none if it's night there, or an opaque ring hides it.
+pub fn Scene.daylight(self, ray: Ray) -> Daylight? {
+  Hit { solid, depth } = try ray.hit
+  point = ray.start + @camera.toward_viewer * depth
+  normal = solid.normal(point)
+  sun_height = normal.dot(@toward_sun)
+  unhidden = 1.0 - (@ring_in_front(ray)?.stops else 0.0)
+  if unhidden == 0.0 or sun_height <= 0.0 { return none }
+
+  Daylight {
+    body: solid.body,
+    light: @color_of(solid.body, normal) * F32(unhidden * sun_height),
+    shade: @shade(solid.body, point, unhidden),
+  }
+}
+
+// Where a ray meets a ring before it gets to what it hits.
+fn Scene.ring_in_front(self, ray: Ray) -> Crossing? {
+  slant = try @rings_from_viewer
+  crossing = try slant.crossing(ray.start)
+  if ray.hit is some(front) and crossing.point.dot(@camera.toward_viewer) <= front.depth {
+    return none
+  }
+
+  crossing
 }
 
 // Gathers the light of a ring that's in front of what the ray hits. Returns the share of the ray
@@ -92,16 +129,11 @@ fn Scene.trace_rings(self, ray: Ray, weight: F64, edit exposure: Exposure) -> F6
     identical(exposure, old exposure) and result == 1.0
   }
 
-  slant = @rings_from_viewer else return 1.0
-  crossing = slant.crossing(ray.start) else return 1.0
-  if ray.hit is some(front) and crossing.point.dot(@camera.toward_viewer) <= front.depth {
-    return 1.0
-  }
-
+  crossing = @ring_in_front(ray) else return 1.0
   look = @ring_looks[crossing.ring]
   color = look.color_at(crossing.point) * F32(weight)
   exposure.add(color * fill_light * F32(crossing.stops))
-  @add_sunlight(color * look.brightness, :rings, crossing.point, 1.0, edit exposure)
+  @shade(:rings, crossing.point, 1.0).share_out(color * look.brightness, :rings, edit exposure)
   1.0 - crossing.stops
 }
 
@@ -126,45 +158,42 @@ fn Scene.nearest_hit(self, start: Vector) -> Hit? {
   nearest
 }
 
-// `light` is what the point would send to the viewer in full sun, and `unhidden` is the share of it
-// that any ring in front has let through. This shares it out between the pixel and the shadows that
-// fall there. Where those overlap, the globe's takes its share first, then the rings', and then the
-// largest moon's, so a shadow that's lost in a larger one gets nothing.
-fn Scene.add_sunlight(
-  self,
-  light: Rgb,
-  receiver: Body,
-  point: Vector,
-  unhidden: F64,
-  edit exposure: Exposure,
-) {
-  // From the Sun, the sunlight came down the line of sight. Tracing that line again could round the
-  // other way where it grazes an edge.
-  (blocker, stopped) = if @is_from_sun {
-    (none, F32(1.0 - unhidden))
-  } else {
-    @shadows_on(receiver, point)
+// What's between a point and the Sun.
+pub data Shade {
+  blocker: Body?,  // the largest solid body
+  stopped: Rgb,    // the share of the sunlight that's put down to the rings
+}
+
+// `light` is what the point would send to the viewer in full sun. This shares it out between the
+// pixel and the shadows that fall there.
+fn Shade.share_out(self, light: Rgb, receiver: Body, edit exposure: Exposure) {
+  if @stopped != shading.black {
+    exposure.withhold(Eclipse { caster: :rings, receiver }, light.times(@stopped))
   }
 
-  if stopped > 0.0 {
-    exposure.withhold(Eclipse { caster: :rings, receiver }, light * stopped)
-  }
-
-  rest = light * (1.0 - stopped)
-  if blocker is some(caster) {
+  rest = light.times(shading.gray(1.0) - @stopped)
+  if @blocker is some(caster) {
     exposure.withhold(Eclipse { caster, receiver }, rest)
   } else {
     exposure.add(rest)
   }
 }
 
-// The largest solid body between a point and the Sun, and the share of the sunlight that's put down
-// to the rings.
-fn Scene.shadows_on(self, receiver: Body, point: Vector) -> (Body?, F32) {
+// `unhidden` is the share of the point's light that any ring in front lets through to the viewer.
+// Where shadows overlap, the globe's takes its share first, then the rings', and then the largest
+// moon's, so a shadow that's lost in a larger one gets nothing.
+fn Scene.shade(self, receiver: Body, point: Vector, unhidden: F64) -> Shade {
+  // From the Sun, the sunlight came down the line of sight. Tracing that line again could round the
+  // other way where it grazes an edge.
+  if @is_from_sun {
+    return Shade { blocker: none, stopped: shading.gray(F32(1.0 - unhidden)) }
+  }
+
   blocker =
     @solids.first_where(solid => solid.body != receiver and solid.shades(point, @toward_sun))?.body
   rings_count = receiver != :rings and blocker != some(Body.globe)
-  (blocker, if rings_count { F32(@stopped_by_rings(point)) } else { 0.0 })
+  stopped = if rings_count { @stopped_by_rings(point) } else { 0.0 }
+  Shade { blocker, stopped: shading.gray(F32(stopped)) }
 }
 
 // The share of the sunlight on its way to a point that the rings stop.
