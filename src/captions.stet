@@ -17,6 +17,15 @@ pub fn Caption.new(
   view: Scene,
   sightings: [Sighting],
 ) -> Caption {
+  // Each sighting has a line, and there's no other.
+  claim is_permutation(
+    result.eclipses,
+    sightings.map(sighting => describe_sighting(world, sighting)),
+  )
+
+  // It says that there's no eclipse just when there's none.
+  claim result.facts.has("No eclipse is visible") == sightings.is_empty()
+
   var facts: List<Text> = [sunlight(world, day)]
   if not world.rings.is_empty() {
     facts.push(describe_face(rings.face(view.camera.toward_viewer, view.toward_sun)))
@@ -47,6 +56,11 @@ pub fn subtitle(world: Planet, viewpoint: Viewpoint) -> Text {
 
 // The caption as it's printed.
 pub fn Caption.listing(self) -> Text {
+  claim result.bytes
+    == "{@title}\n".bytes
+      + @facts.flat_map(fact => "  {fact}\n".bytes)
+      + @eclipses.flat_map(eclipse => "  * {eclipse}\n".bytes)
+
   var text = "{@title}\n"
   for fact in @facts { text.add("  {fact}\n") }
   for eclipse in @eclipses { text.add("  * {eclipse}\n") }

@@ -61,6 +61,11 @@ pub fn sightings(spots: [Spot]) -> List<Sighting> {
     every eclipse in spot.eclipses { result.any(sighting => sighting.eclipse == eclipse) }
   }
 
+  // None is listed twice.
+  claim every at in 0..result.size {
+    every earlier in 0..at { result[earlier].eclipse != result[at].eclipse }
+  }
+
   var seen = Set<Eclipse>()
   for spot in spots { seen.extend(spot.eclipses) }
   seen.keys().map(eclipse => Sighting {

@@ -14,8 +14,20 @@ pub type Picture {
   is_blank: List<Bool>,  // for each pixel
 }
 
+// Every pixel of a view, with the eclipses that darken it.
+fn expose_all(view: Scene, side: Side) -> List<Spot> {
+  claim result.size == side * side
+  claim every at, spot in result { spot == sampling.expose(view, side, at % side, at / side) }
+
+  parallel.filled_by(side * side, at => sampling.expose(view, side, at % side, at / side))
+}
+
 pub fn render(view: Scene, side: Side) -> Picture {
-  spots = parallel.filled_by(side * side, at => sampling.expose(view, side, at % side, at / side))
+  // The eclipses are counted on the very pixels that are shown.
+  claim result.pixels == expose_all(view, side).map(spot => spot.pixel)
+  claim result.sightings == eclipses.sightings(expose_all(view, side))
+
+  spots = expose_all(view, side)
   Picture {
     side,
     pixels: spots.map(spot => spot.pixel),
