@@ -67,7 +67,54 @@ fn read_planet(file: cli.File) -> Planet {
   planet.parse(source) catch e { fail Failure.bad_input("{file}: {e}") }
 }
 
+fn draw_panels(
+  world: Planet,
+  viewpoint: Viewpoint,
+  days: [Day],
+  side: picture.Side,
+) -> List<Panel> {
+  // Each day has a panel, in order, whose caption is made from that panel's own picture.
+  claim result.size == days.size
+  claim every index, panel in result {
+    view = Scene(world, viewpoint, days[index])
+    identical(panel.picture, picture.render(view, side))
+      and panel.caption == Caption(index, world, days[index], view, panel.picture.sightings)
+      and identical(panel.guides, Guides(world, viewpoint, days[index], view))
+  }
+
+  List.filled_by(days.size, index => {
+    view = Scene(world, viewpoint, days[index])
+    drawn = picture.render(view, side)
+    caption = Caption(index, world, days[index], view, drawn.sightings)
+    Panel { picture: drawn, caption, guides: Guides(world, viewpoint, days[index], view) }
+  })
+}
+
+fn list_captions(panels: [Panel]) -> Text {
+  claim result == panels.map(panel => panel.caption.listing()).join("\n")
+
+  panels.map(panel => panel.caption.listing()).join("\n")
+}
+
 fn run(options: Options) {
+  // The plate that's saved and the list that's printed are of the same panels.
+  claim before plate.compose(_, _, panels, _) {
+    any draw_panels returned drawn { identical(panels, drawn) }
+  }
+
+  claim before io.save(_, bytes, _) {
+    any plate.compose returned sheet { bytes == sheet.ppm() }
+  }
+
+  claim if succeeds {
+    io.save returned _
+      and draw_panels.calls.size == 1
+      and any draw_panels returned panels { io.printed() == list_captions(panels).bytes }
+  }
+
+  // A run that's refused saves nothing.
+  claim if fails Failure.bad_input(_) { io.save never called }
+
   world = read_planet(options.planet)
   is_input = io.is_same_file(options.planet.path(), options.out.path()) catch e {
     fail Failure.write_failed("{e}")
@@ -85,24 +132,28 @@ fn run(options: Options) {
   }
 
   viewpoint = options.viewpoint(world)
-  var panels = List<Panel>()
-  for index, day in days {
-    view = Scene(world, viewpoint, day)
-    drawn = picture.render(view, options.size)
-    caption = Caption(index, world, day, view, drawn.sightings)
-    panels.push(Panel { picture: drawn, caption, guides: Guides(world, viewpoint, day, view) })
-  }
-
+  panels = draw_panels(world, viewpoint, days, options.size)
   sheet =
     plate.compose(captions.title(world), captions.subtitle(world, viewpoint), panels, options.size)
   io.save(options.out.path(), sheet.ppm()) catch e { fail Failure.write_failed("{e}") }
 
-  listing = panels.map(panel => panel.caption.listing()).join("\n")
+  listing = list_captions(panels)
   io.write_stdout(listing) catch e { fail Failure.write_failed("the list is incomplete: {e}") }
 }
 
 fn report_error(exit_code: u8, message: Str) -> u8 {
   io.report(exit_code, "seasons: {system.unquoted_line(message)}")
+}
+
+// The only way that a file changes is by one save, which replaces it whole or not at all. That's of
+// the file which --out names, once it's been found not to be the planet's.
+claim never uses files except [files.read, io.save]
+
+claim before io.save(path, _, durable) {
+  durable and io.save never called and any cli.read<Options>(_, _, _, _, _) returned options {
+    identical(path, options.out.path())
+      and io.is_same_file(options.planet.path(), path) returned false
+  }
 }
 
 fn main() -> u8 {

@@ -162,3 +162,26 @@ test "a narrow ring that's face-on has no eclipse" with scenarios {
       == uneclipsed("1. Northern summer solstice", "Day 90: Sun over 90°N, never sets beyond 0°N")
   })
 }
+
+const sample: Str = embed "../planets/sideways.json"
+
+test "the plate and the list are of the planet, days and viewpoint that were given" with scenarios {
+  world = planet.parse(sample)
+  (options, viewpoint, days): (Str, Viewpoint, List<Day>) = each(
+    ("-n 2", Viewpoint { azimuth: 40.0, elevation: 35.0, field: 1.06 * 2.83 }, [0.0, 1800.0]),
+    (
+      "-d 2000 -d 300 --azimuth -20 --elevation 10 --follow-sun --field 2",
+      Viewpoint { azimuth: -20.0, elevation: 10.0, follows_sun: true, field: 2.0 },
+      [2000.0, 300.0],
+    ),
+  )
+  panels = draw_panels(world, viewpoint, days, 20)
+  viewer = if viewpoint.follows_sun { "goes round with the Sun" } else { "is fixed in space" }
+  subtitle = "Its axis is tilted by 98°, and its year is 3600 days long. The viewer {viewer}."
+  with_tool(() => {
+    write_file("p.json", sample)
+    expect run_command("p.json -o p.ppm -s 20 {options}").stdout == list_captions(panels)
+    expect read_file_bytes("p.ppm")
+      == plate.compose("Seasons of Thalia", subtitle, panels, 20).ppm()
+  })
+}
