@@ -15,3 +15,13 @@ expect written("Éos") == written("Eos")
 expect written("月") == written("Ω")
 expect style.width("") == 0.0 and style.width("mm") == 2.0 * style.width("m")
 expect style.wrap("mm m mmmmm", 40.0) == ["mm m", "mmm", "mm"]
+
+test "wrapping keeps every letter, in order, and every line fits" (word_sizes: List<u8>, room: u8) {
+  var words = List<Text>()
+  for index, size in word_sizes { words.push("{index}{"é".repeat(Int(size % 20))}") }
+
+  max_width = 15.0 + F64(room)
+  lines = style.wrap(words.join(" "), max_width)
+  expect lines.join("").replace(" ", "") == words.join("")
+  expect lines.all(line => style.width(line) <= max_width)
+}
