@@ -40,7 +40,13 @@ pub type Guides {
 
 fn on_page(eye: Camera, point: Vector) -> Point { eye.project(point) * vec2(1.0, -1.0) }
 
-pub fn Guides.new(world: Planet, viewpoint: Viewpoint, day: Day, view: Scene) -> Guides {
+pub fn Guides.new(world: Planet, viewpoint: Viewpoint, view: Scene) -> Guides {
+  // The poles come first, so that a moon's name never takes their place.
+  claim identical(result.labels.first_items(pole_labels(view).size), pole_labels(view)[..])
+
+  // The map's axis doesn't depend on the day, even if the viewer goes round with the Sun.
+  claim identical(result.axis, on_page(map_camera(world, viewpoint), north))
+
   var labels = List<Label>()
   for solid in view.solids_in_sight() {
     :moon(index) = solid.body else continue
@@ -48,9 +54,7 @@ pub fn Guides.new(world: Planet, viewpoint: Viewpoint, day: Day, view: Scene) ->
     labels.push(Label { text: world.moons[index].name, center, radius: solid.radius / view.field })
   }
 
-  // The map doesn't follow the Sun, and is raised if need be so that the orbit isn't a flat line.
-  elevation = if viewpoint.elevation.abs() < 25.0 { 25.0 } else { viewpoint.elevation }
-  eye = Camera(world, Viewpoint { ..viewpoint, elevation, follows_sun: false }, day)
+  eye = map_camera(world, viewpoint)
   Guides {
     labels: pole_labels(view) + labels,
     orbit: List.filled_by(49, step => {
@@ -62,6 +66,12 @@ pub fn Guides.new(world: Planet, viewpoint: Viewpoint, day: Day, view: Scene) ->
   }
 }
 
+// The map doesn't follow the Sun, and is raised if need be so that the orbit isn't a flat line.
+fn map_camera(world: Planet, viewpoint: Viewpoint) -> Camera {
+  elevation = if viewpoint.elevation.abs() < 25.0 { 25.0 } else { viewpoint.elevation }
+  Camera(world, Viewpoint { ..viewpoint, elevation, follows_sun: false }, day: 0.0)
+}
+
 // The letters go out along the axis, unless that points almost at the viewer.
 fn pole_labels(view: Scene) -> List<Label> {
   axis = on_page(view.camera, north)
@@ -69,6 +79,16 @@ fn pole_labels(view: Scene) -> List<Label> {
 
   center = axis * (0.8 / axis.length())
   [Label { text: "N", center, radius: 0.0 }, Label { text: "S", center: -center, radius: 0.0 }]
+}
+
+// For a viewer who is fixed in space, the N and the S have the same places on every day.
+pub proof fn poles_stay_put(world: Planet, viewpoint: Viewpoint, one_day: Day, another_day: Day) {
+  require not viewpoint.follows_sun
+
+  claim identical(
+    pole_labels(Scene(world, viewpoint, one_day)),
+    pole_labels(Scene(world, viewpoint, another_day)),
+  )
 }
 
 // Writes each label beside its subject, in a view that has been pasted at `left` and `top`.

@@ -79,14 +79,14 @@ fn draw_panels(
     view = Scene(world, viewpoint, days[index])
     identical(panel.picture, picture.render(view, side))
       and panel.caption == Caption(index, world, days[index], view, panel.picture.sightings)
-      and identical(panel.guides, Guides(world, viewpoint, days[index], view))
+      and identical(panel.guides, Guides(world, viewpoint, view))
   }
 
   List.filled_by(days.size, index => {
     view = Scene(world, viewpoint, days[index])
     drawn = picture.render(view, side)
     caption = Caption(index, world, days[index], view, drawn.sightings)
-    Panel { picture: drawn, caption, guides: Guides(world, viewpoint, days[index], view) }
+    Panel { picture: drawn, caption, guides: Guides(world, viewpoint, view) }
   })
 }
 

@@ -12,7 +12,7 @@ fn close_up(day: F64, eclipses: List<Text>) -> Panel {
   Panel {
     picture: picture.render(view, 32),
     caption: Caption { title: "Title", facts: [], eclipses },
-    guides: Guides(world, viewpoint, day, view),
+    guides: Guides(world, viewpoint, view),
   }
 }
 
@@ -115,7 +115,7 @@ fn numbered_panel(number: Size) -> Panel {
       facts: List.filled_by(3, line => "Fact {line} of {number}"),
       eclipses: List.filled_by(number * 7 % 12, line => "Eclipse {line} of {number}"),
     },
-    guides: Guides(world, viewpoint, day, view),
+    guides: Guides(world, viewpoint, view),
   }
 }
 

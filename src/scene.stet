@@ -52,6 +52,21 @@ pub proof fn axis_stays_put(world: Planet, viewpoint: Viewpoint, one_day: Day, a
     Scene(world, viewpoint, one_day).camera,
     Scene(world, viewpoint, another_day).camera,
   )
+
+  claim have_same_planet(Scene(world, viewpoint, one_day), Scene(world, viewpoint, another_day))
+}
+
+// All else that shows the axis: the scale, the globe's shape, its bands, and the rings as the
+// viewer meets them.
+spec fn have_same_planet(one: Scene, another: Scene) -> Bool {
+  identical(one.field, another.field)
+    and identical(one.clouds, another.clouds)
+    and identical(one.rings_from_viewer, another.rings_from_viewer)
+    and every solid in one.solids {
+      every other in another.solids {
+        if solid.body == :globe and other.body == :globe { identical(solid, other) }
+      }
+    }
 }
 
 // Where a line of sight ends on a solid body. `depth` is toward the viewer from the planet's

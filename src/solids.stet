@@ -25,6 +25,10 @@ fn globe(world: Planet) -> Solid {
 
 // The globe, and then the moons from the largest to the smallest.
 pub fn on_day(world: Planet, day: Day) -> List<Solid> {
+  claim every solid in result {
+    if solid.body == :globe { identical(solid, globe(world)) }
+  }
+
   var all: List<Solid> = [globe(world)]
   for index, moon in world.moons {
     center = sky.moon_position(moon, day)
