@@ -54,6 +54,18 @@ pub data Planet {
 
 pub Planet is Json
 
+// What the checks on these types guarantee of any planet that was accepted.
+pub proof fn can_exist(world: Planet) {
+  // No ring or moon is inside the globe.
+  claim every ring in world.rings { 1.0 <= ring.inner < ring.outer }
+  claim every moon in world.moons { moon.orbit - moon.radius >= 1.0 }
+
+  // No two rings overlap.
+  claim every at, ring in world.rings {
+    every other in world.rings[..at] { other.outer <= ring.inner or ring.outer <= other.inner }
+  }
+}
+
 pub fn parse(source: [u8]) -> Planet {
   json.decode_strict<Planet>(source, accepts_non_finite: false)
 }

@@ -38,3 +38,35 @@ test "a planet that can't exist is refused with the reason" {
   )
   expect refusal(source).contains(reason)
 }
+
+// Every field is given, and no two have the same value.
+const complete = """
+  \{"name": "P", "tilt": 98, "year": 360, "flattening": 0.1,
+  "bands": [\{"from": -10, "to": 10, "color": "red"}],
+  "rings": [\{"inner": 1.5, "outer": 2, "opacity": 0.5, "color": "tan"}],
+  "moons": [\{"name": "M", "radius": 0.2, "orbit": 3, "period": 4, "phase": 5, "inclination": 6,
+  "node": 7, "color": "gray"}]}
+  """
+
+test "a value that's just out of range is refused, by the name of its field" {
+  (field, good, bad) = each(
+    ("tilt", "98", each("-0.001", "180.001")),
+    ("year", "360", each("0", "1e999")),
+    ("flattening", "0.1", each("-0.001", "1")),
+    ("from", "-10", "-90.001"),
+    ("to", "10", "90.001"),
+    ("inner", "1.5", "0.999"),
+    ("outer", "2", "1000001"),
+    ("opacity", "0.5", each("-0.001", "1.001")),
+    ("name", `"M"`, `""`),
+    ("radius", "0.2", each("0", "1.001")),
+    ("orbit", "3", "1000001"),
+    ("period", "4", each("0", "-1")),
+    ("phase", "5", each("-360.001", "360.001")),
+    ("inclination", "6", each("-0.001", "180.001")),
+    ("node", "7", each("-360.001", "360.001")),
+    ("color", each(`"red"`, `"tan"`, `"gray"`), `"#ffffff80"`),
+  )
+  expect refusal(complete) == "accepted"
+  expect refusal(complete.replace("\"{field}\": {good}", "\"{field}\": {bad}")).contains(field)
+}

@@ -88,6 +88,16 @@ pub fn Scene.trace(self, ray: Ray, weight: F64, edit exposure: Exposure, ring_sh
   // From the Sun, no shadow of the globe or of a moon is ever recorded.
   claim before Exposure.withhold(_, eclipse, _) { not @is_from_sun or eclipse.caster == :rings }
 
+  // Rings that are edge-on put no light in the empty sky, and no shadow is recorded on them.
+  claim if sky.is_edge_on(@camera.toward_viewer) and ray.hit is none {
+    identical(exposure, old exposure)
+  }
+
+  claim before Exposure.withhold(_, eclipse, _) {
+    not sky.is_edge_on(@camera.toward_viewer)
+      or (ray.hit is some(hit) and eclipse.receiver == hit.solid.body)
+  }
+
   unhidden = @trace_rings(ray, weight, edit exposure)
   Hit { solid, depth } = ray.hit else return
   point = ray.start + @camera.toward_viewer * depth
