@@ -142,14 +142,18 @@ test "from anywhere in their plane, the rings only darken pixels, and only those
     bare = render(Scene(Planet { ..world, rings: [] }, viewpoint, day), side)
     drawn = render(view, side)
     for at, pixel in drawn.pixels {
-      if pixel == bare.pixels[at] { continue }
-
       Pixel { red, green, blue } = bare.pixels[at]
       expect pixel.red <= red and pixel.green <= green and pixel.blue <= blue
 
       spot = sampling.expose(view, side, at % side, at / side)
-      expect spot.eclipses.any(eclipse => eclipse.caster == :rings)
-      shaded_count += 1
+      if spot.eclipses.any(eclipse => eclipse.caster == :rings) {
+        // The rings are counted for light that a moon would have stopped anyway.
+        expect pixel != bare.pixels[at]
+          or bare.sightings.any(sighting => sighting.eclipse.caster is :moon(_))
+        shaded_count += 1
+      } else {
+        expect pixel == bare.pixels[at]
+      }
     }
 
     expect drawn.pixels[side / 2 * side + side / 2] != canvas.black

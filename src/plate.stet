@@ -20,7 +20,12 @@ const min_column_width = 400
 type Block { width: F64, height: F64 = 0.0, lines: List<Line> = [] }
 data Line { text: Text, style: Style, baseline: F64 }
 
+spec fn Block.texts(self) -> [Text] { @lines.map(line => line.text) }
+
 fn Block.add(edit self, text: Str, style: Style) {
+  claim @texts() == (old self).texts() + style.wrap(text, @width)
+  claim identical(@width, old @width)
+
   for line in style.wrap(text, @width) {
     @lines.push(Line { text: line, style, baseline: @height + 1.2 * style.size })
     @height += 1.85 * style.size
@@ -74,6 +79,12 @@ pub fn compose(title: Str, subtitle: Str, panels: [Panel], side: Side) -> Canvas
 }
 
 fn caption_block(caption: Caption, width: F64, unit: F64) -> Block {
+  // The block has the whole caption, in order, and nothing else.
+  claim result.texts()
+    == Style { size: 1.4 * unit, color: white }.wrap(caption.title, width)
+      + caption.facts.flat_map(fact => Style { size: unit, color: gray }.wrap(fact, width))
+      + caption.eclipses.flat_map(line => Style { size: unit, color: amber }.wrap(line, width))
+
   var block = Block { width }
   block.add(caption.title, Style { size: 1.4 * unit, color: white })
   for fact in caption.facts { block.add(fact, Style { size: unit, color: gray }) }

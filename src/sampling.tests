@@ -1,4 +1,5 @@
 // Compares pixels with slow sums of single rays, which scene.tests checks against the model.
+import colors
 import math { tau }
 import random
 import shading
@@ -43,7 +44,9 @@ test "at any width, opening and slope, a ring gives each pixel the light of the 
   for _ in 0..120 {
     // The Sun is over the pole, so there's no shadow. The ring is from 0.001 to 1 pixel wide.
     ring = Ring { inner: 3.0, outer: 3.0 + any_scale(edit rng, 0.0001, 0.1), opacity: 0.9 }
-    world = Planet { name: "P", tilt: 90.0, year: 360.0, rings: [ring] }
+
+    // The globe is black, so the ring can be followed right up to its outline, and across it.
+    world = Planet { name: "P", tilt: 90.0, year: 360.0, color: colors.rgb(0, 0, 0), rings: [ring] }
     (opening, slope) = (any_scale(edit rng, 0.2, 90.0).to_radians(), tau * rng.float())
     viewpoint = Viewpoint {
       azimuth: opening.sin().atan2(opening.cos() * slope.cos()).to_degrees(),
@@ -55,8 +58,6 @@ test "at any width, opening and slope, a ring gives each pixel the light of the 
     expected = walked(view, ring, side)
     for row in 1..side - 1 {
       for column in 1..side - 1 {
-        if F64(column - side / 2).hypot(F64(row - side / 2)) < 13.0 { continue }  // the globe
-
         // A little of the light may go to the next pixel along the ring.
         nearby = List.filled_by(9, at => expected[(row + at / 3 - 1) * side + column + at % 3 - 1])
         leeway = 0.1 * (nearby.map(pixel => green(pixel)).max() else 0.0)
