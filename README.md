@@ -38,18 +38,31 @@ A planet is a JSON file, like those in planets/. Lengths are in the planet's equ
 | `moons` | Each has a **`name`**, a **`radius`**, the radius of its **`orbit`**, a **`period`** and a `color`. Its orbit may have an `inclination` to the equator, and a `node`, where it crosses going north, counted from the Sun's direction on day 0. `phase` is how far past the node it is on day 0 |
 
 ## How sure it is
-Proved:
-- The axis points the same way all year: a viewer who is fixed in space sees it from exactly the same direction, and the same way up, on every day. That it has the tilt that was asked for is only tested.
-- A pixel counts toward an eclipse exactly when giving back the light that the shadow took would change its color. A view's eclipses are just those with at least one such pixel, and their counts are right. Tracing how much light each shadow takes, turning light into a color, putting the pixels on the plate and wording the list are only tested.
-- When the rings are edge-on to the viewer, the step that draws them adds nothing to a pixel, and hides nothing behind them. That the right viewpoints count as edge-on is only tested.
-- When the Sun is straight behind the viewer, tracing a line of sight records no shadow cast by the globe or by a moon. That the right viewpoints count as being there is only tested.
+The proofs are about runs that finish, and they don't reach the geometry or the amounts of light. Those are tested against a separate model, in src/model.tests, on drawn planets, days and viewpoints. It shares only the patterns of the clouds and the ringlets with the program.
 
-Only tested:
-- From the Sun, an opaque ring's shadow isn't listed, and a translucent ring's is. From anywhere, a pixel counts toward an eclipse only where a separate model sees that shadow.
-- Shadows fall where a separate model puts them, along 400,000 lines of sight, and don't make anything brighter.
-- The rings' unlit face is never brighter than the lit one, and nearly closed rings make a line and not a row of dots.
-- A ring that's narrower than a pixel gives each pixel the light of the part that's in it, at any opening, to within one level and a tenth of the ring's light nearby. Narrow rings and their shadows are even lines across the globe too.
-- Captions and labels don't cover anything in a view.
-- A run that fails leaves the old plate or the new one, and never overwrites the planet.
+**The axis**
+- Proved: a viewer who is fixed in space has exactly the same line of sight, scale, globe, bands and rings on every day, and the same places for N and S. The axis on the small map doesn't depend on the day, even with `--follow-sun`.
+- Only tested: that the axis has the tilt that was asked for, that it stays put in the views with `--follow-sun`, and that the pixels, the letters and the map are drawn where the model has them.
 
-The planet and the options are checked at run time, as they're read.
+**The list of eclipses**
+- Proved: a pixel counts toward an eclipse exactly when giving back the light that the shadow took would change its color. A view's eclipses are just those with at least one such pixel in its picture, each once and with the right count.
+- Proved: a view's caption has one line for each of its eclipses and for no other, and says "No eclipse is visible" just when there's none. A run that succeeds prints those captions in order, and nothing else. The plate is made from the same views, and its lettering is given every line of each caption.
+- Only tested: the wording of a line, turning light into a color, and that the views are of the days and viewpoint that were asked for. So is laying out the plate: long lines lose no letters, each view has its own caption, labels and map, and those cover nothing in it.
+- Only tested: a pixel counts toward an eclipse only if the model sees that shadow within a sixth of a pixel of it. It does count if the model's shadow covers a seventh of it and darkens it by two levels. A round shadow an eighth of a pixel in area is listed wherever in the pixel it falls.
+
+**Shadows**
+- Proved: when the Sun is straight behind the viewer, tracing a line of sight records no shadow cast by the globe or by a moon.
+- Only tested: that the right viewpoints count as being there, and that from there an opaque ring's shadow isn't listed and a translucent ring's is.
+- Only tested: shadows fall where the model puts them, along 400,000 lines of sight. Along 200,000 more, each gets as much light as the model gives it, and each shadow takes as much. Whole pixels are within a level of the model's, or by an edge, within a quarter of its contrast.
+- Only tested: an opaque ring lets no sunlight through, and the shadow of a moon or of edge-on rings makes no pixel brighter.
+
+**The rings**
+- Proved: when they're edge-on to the viewer, they add no light to a line of sight, hide nothing behind them, and have no shadow recorded on them. A line of sight that meets no globe or moon gets no light.
+- Only tested: that the right viewpoints count as edge-on, and that the picture is then that of a planet without rings, except in their shadow.
+- Only tested: the unlit face is never drawn brighter than the lit one, and has no sunlight if the ring is opaque. Nearly closed rings make a line and not a row of dots.
+- Only tested: a ring that's narrower than a pixel gives each pixel the light of the part that's in it, at any opening, to within one level and a tenth of the ring's light nearby. Narrow rings and their shadows are even lines across the globe too.
+
+**Your planet and your files**
+- Checked at run time: the planet and the options, as they're read. It's proved that those checks let through no ring or moon that's inside the globe, and no rings that overlap. The other limits, the reasons that are given, and that a good planet is accepted are only tested.
+- Proved: a run changes no file except by one save of `--out`, after finding that it isn't the planet's file. A run that's refused saves nothing, and one that succeeds has saved its plate.
+- Only tested: that a crash, a power cut or a failing disk during that save leaves the old plate or the new one.
