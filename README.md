@@ -46,7 +46,7 @@ The proofs are about runs that finish, and they don't reach the geometry or the 
 
 **The list of eclipses**
 - Proved: a pixel counts toward an eclipse exactly when giving back the light that the shadow took would change its color. A view's eclipses are just those with at least one such pixel in its picture, each once and with the right count.
-- Proved: a view's caption has one line for each of its eclipses and for no other, and says "No eclipse is visible" just when there's none. A run that succeeds prints those captions in order, and nothing else. The plate is made from the same views, and its lettering is given every line of each caption.
+- Proved: a view's caption has one line for each of its eclipses and for no other, and says "No eclipse is visible" just when there's none. A run that succeeds prints those captions in order, and nothing else. The plate is made from the same views, and the step that sets a caption for it leaves out no entry.
 - Only tested: the wording of a line, turning light into a color, and that the views are of the days and viewpoint that were asked for. So is laying out the plate: long lines lose no letters, each view has its own caption, labels and map, and those cover nothing in it.
 - Only tested: a pixel counts toward an eclipse only if the model sees that shadow within a sixth of a pixel of it. It does count if the model's shadow covers a seventh of it and darkens it by two levels. A round shadow an eighth of a pixel in area is listed wherever in the pixel it falls.
 
@@ -57,7 +57,7 @@ The proofs are about runs that finish, and they don't reach the geometry or the 
 - Only tested: an opaque ring lets no sunlight through, and the shadow of a moon or of edge-on rings makes no pixel brighter.
 
 **The rings**
-- Proved: when they're edge-on to the viewer, they add no light to a line of sight, hide nothing behind them, and have no shadow recorded on them. A line of sight that meets no globe or moon gets no light.
+- Proved: when they're edge-on to the viewer, the step that draws them adds no light and hides nothing. A line of sight then records shadows only on the solid body that it meets, and gets no light if it meets none.
 - Only tested: that the right viewpoints count as edge-on, and that the picture is then that of a planet without rings, except in their shadow.
 - Only tested: the unlit face is never drawn brighter than the lit one, and has no sunlight if the ring is opaque. Nearly closed rings make a line and not a row of dots.
 - Only tested: a ring that's narrower than a pixel gives each pixel the light of the part that's in it, at any opening, to within one level and a tenth of the ring's light nearby. Narrow rings and their shadows are even lines across the globe too.

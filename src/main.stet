@@ -156,7 +156,14 @@ claim before io.save(path, _, durable) {
   }
 }
 
+// Nothing is printed but the list, or the help.
+claim never uses Stdout except [run, cli.read, cli.report]
+
 fn main() -> u8 {
+  // Once the options are accepted, it exits with 0 just when the run succeeded.
+  claim run.calls.size <= 1
+  claim cli.report called or (result == 0) == (run returned _)
+
   options = cli.read<Options>("seasons") catch e { return cli.report(e) }
   run(options) catch failure {
     return match failure {
