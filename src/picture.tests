@@ -522,3 +522,18 @@ test "a shadow on a ring that's narrower than a pixel is counted all along it" {
   shadow = view.sightings.first_where(seen => seen.eclipse.receiver == :rings)
   expect shadow?.pixel_count == 24
 }
+
+test "two shadows that only show together are not passed off as no eclipse" {
+  // The globe is one level above black. The ring takes half its sunlight, and the moon the rest.
+  bare = Planet { ..upright, tilt: 30.0, color: colors.rgb(1, 1, 1) }
+  world = Planet {
+    ..bare,
+    rings: [Ring { inner: 1.0, outer: 5.0, opacity: 0.3 }],
+    moons: [Moon { ..moon(9.0, 0.0, radius: 1.0), inclination: 30.0 }],
+  }
+
+  viewpoint = Viewpoint { azimuth: 90.0, elevation: -45.0, field: 0.05 }
+  shaded = render(Scene(world, viewpoint, 90.0), 16)
+  expect shaded.pixels != render(Scene(bare, viewpoint, 90.0), 16).pixels
+  expect shaded.listed() == only([(:rings, :globe)])
+}
