@@ -30,6 +30,13 @@ pub fn Exposure.withhold(edit self, eclipse: Eclipse, light: Rgb) {
   }
 }
 
+// The light that there would be with no shadows.
+fn Exposure.unshaded(self) -> Rgb {
+  var light = @light
+  for loss in @losses { light += loss.light }
+  light
+}
+
 // `gain` turns the light that was gathered into light on the screen.
 pub fn Exposure.develop(self, gain: F32) -> Spot {
   claim result.pixel == Pixel.of(@light * gain)
@@ -40,6 +47,9 @@ pub fn Exposure.develop(self, gain: F32) -> Spot {
       loss.eclipse == eclipse and Pixel.of((@light + loss.light) * gain) != result.pixel
     }
   }
+
+  // A pixel with no eclipse looks just as it would with no shadows.
+  claim if result.eclipses.is_empty() { result.pixel == Pixel.of(@unshaded() * gain) }
 
   pixel = Pixel.of(@light * gain)
   visible = @losses.filter(loss => Pixel.of((@light + loss.light) * gain) != pixel)
