@@ -45,7 +45,7 @@ The proofs are about runs that finish, and they don't reach the geometry or the 
 - Only tested: that the axis has the tilt that was asked for, that it stays put in the views with `--follow-sun`, and that the pixels, the letters and the map are drawn where the model has them.
 
 **The list of eclipses**
-- Proved: a pixel counts toward an eclipse exactly when giving back the light that the shadow took would change its color. A view's eclipses are just those with at least one such pixel in its picture, each once and with the right count.
+- Proved: a pixel counts toward an eclipse if giving back the light that's recorded for that shadow would change its color. It counts toward no other, except just one of several that only show together. A pixel that counts toward none would look the same with all of that light given back. A view's eclipses are just those with at least one such pixel in its picture, each once and with the right count.
 - Proved: a view's caption has one line for each of its eclipses and for no other, and says "No eclipse is visible" just when there's none. A run that succeeds prints those captions in order, and nothing else. The plate is made from the same views, and the step that sets a caption for it leaves out no entry.
 - Only tested: the wording of a line, turning light into a color, and that the views are of the days and viewpoint that were asked for. So is laying out the plate: long lines lose no letters, each view has its own caption, labels and map, and those cover nothing in it.
 - Only tested: a pixel counts toward an eclipse only if the model sees that shadow within a sixth of a pixel of it. It does count if the model's shadow covers a seventh of it and darkens it by two levels. A round shadow an eighth of a pixel in area is listed wherever in the pixel it falls.

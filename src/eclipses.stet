@@ -2,7 +2,8 @@
 //
 // The tracer records the light that each shadow keeps from a pixel. The shadow is visible there if
 // giving that light back would change the pixel's color. So one that's out of the view, hidden, on
-// a night side or too faint for the screen doesn't count.
+// a night side or too faint for the screen doesn't count. Where shadows only show together, the one
+// that takes the most light counts.
 import shading { Rgb }
 import ./canvas { Pixel }
 import ./solids { Body }
@@ -41,10 +42,17 @@ fn Exposure.unshaded(self) -> Rgb {
 pub fn Exposure.develop(self, gain: F32) -> Spot {
   claim result.pixel == Pixel.of(@light * gain)
 
-  // An eclipse is named exactly when the pixel would look different without it.
-  claim every eclipse: Eclipse {
-    result.eclipses.has(eclipse) == any loss in @losses {
-      loss.eclipse == eclipse and Pixel.of((@light + loss.light) * gain) != result.pixel
+  // An eclipse is named if the pixel would look different without it.
+  claim every loss in @losses {
+    if Pixel.of((@light + loss.light) * gain) != result.pixel { result.eclipses.has(loss.eclipse) }
+  }
+
+  // No other is named, except for just one of several that only show together.
+  claim every eclipse in result.eclipses {
+    any loss in @losses {
+      loss.eclipse == eclipse
+        and (Pixel.of((@light + loss.light) * gain) != result.pixel
+          or (result.eclipses.size == 1 and Pixel.of(@unshaded() * gain) != result.pixel))
     }
   }
 
@@ -53,6 +61,12 @@ pub fn Exposure.develop(self, gain: F32) -> Spot {
 
   pixel = Pixel.of(@light * gain)
   visible = @losses.filter(loss => Pixel.of((@light + loss.light) * gain) != pixel)
+  if visible.is_empty()
+      and @losses.max_by(loss => loss.light.r + loss.light.g + loss.light.b) is some(deepest)
+      and Pixel.of(@unshaded() * gain) != pixel {
+    return Spot { pixel, eclipses: [deepest.eclipse] }
+  }
+
   Spot { pixel, eclipses: visible.map(loss => loss.eclipse) }
 }
 
