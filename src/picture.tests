@@ -537,3 +537,17 @@ test "two shadows that only show together are not passed off as no eclipse" {
   expect shaded.pixels != render(Scene(bare, viewpoint, 90.0), 16).pixels
   expect shaded.listed() == only([(:rings, :globe)])
 }
+
+// Its shadow is two pixels wide, and `south` is how far below the middle of the globe it falls.
+fn far_moon_at_midsummer(south: F64) -> Moon {
+  Moon { ..moon(1000.0, 0.0, radius: 0.1), inclination: 20.0 - (south / 1000.0).to_degrees() }
+}
+
+test "a moon's shadow that's lost in an opaque ring's is neither drawn nor listed" {
+  // The ring's shadow is from 0.479 to 0.889 below the middle.
+  world = ringed(20.0, 1.0)
+  far = far_moon_at_midsummer(each(0.585, 0.59, 0.6, 0.77, 0.78))
+  view = view_from(Planet { ..world, moons: [far] }, 90.0, -20.0, day: 90.0)
+  expect view.listed() == only([(:rings, :globe)])
+  expect view.pixels == view_from(world, 90.0, -20.0, day: 90.0).pixels
+}
