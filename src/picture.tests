@@ -551,3 +551,51 @@ test "a moon's shadow that's lost in an opaque ring's is neither drawn nor liste
   expect view.listed() == only([(:rings, :globe)])
   expect view.pixels == view_from(world, 90.0, -20.0, day: 90.0).pixels
 }
+
+fn Pixel.is_no_brighter_than(self, other: Pixel) -> Bool {
+  @red <= other.red and @green <= other.green and @blue <= other.blue
+}
+
+test "among the rings' shadows, a far moon only darkens pixels, and only those that count for it" {
+  set_time_limit(120s)
+  var rng = random.new(13), shared_count = 0
+  for _ in 0..400 {
+    world = Planet { ..colorful_planet(edit rng), moons: [] }
+
+    // This moon keeps between the Sun and the planet, and the viewer keeps to one side of it.
+    far = Moon {
+      ..moon(1000.0, 0.05 * rng.float(), radius: 0.1 + 0.7 * rng.float()),
+      period: world.year,
+      inclination: world.tilt,
+    }
+
+    (azimuth, elevation) = (5.0 + 60.0 * rng.float(), 120.0 * rng.float() - 60.0)
+    viewpoint = Viewpoint { azimuth, elevation, follows_sun: true, field: 1.2 }
+    day = 40.0 + 20.0 * rng.float()
+    bare = render(Scene(world, viewpoint, day), 16)
+    view = Scene(Planet { ..world, moons: [far] }, viewpoint, day)
+    for at, spot in expose_all(view, 16) {
+      if spot.eclipses.any(eclipse => eclipse.caster == :moon(0)) {
+        expect spot.pixel.is_no_brighter_than(bare.pixels[at])
+        if spot.eclipses.any(eclipse => eclipse.caster == :rings) { shared_count += 1 }
+      } else {
+        expect spot.pixel == bare.pixels[at]
+      }
+    }
+  }
+
+  expect shared_count > 1000
+}
+
+test "as a moon's shadow slides through a ring's, neither makes a pixel brighter" {
+  (world, elevation) = (ringed(20.0, each(0.6, 1.0)), -20.0)
+  moonless = view_from(world, 90.0, elevation, day: 90.0)
+  for step in 0..150 {
+    moons: List<Moon> = [far_moon_at_midsummer(0.37 + 0.004 * F64(step))]
+    ringless = view_from(Planet { ..world, rings: [], moons }, 90.0, elevation, day: 90.0)
+    for at, pixel in view_from(Planet { ..world, moons }, 90.0, elevation, day: 90.0).pixels {
+      expect pixel.is_no_brighter_than(moonless.pixels[at])
+      expect pixel.is_no_brighter_than(ringless.pixels[at])
+    }
+  }
+}
