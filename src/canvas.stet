@@ -11,6 +11,8 @@ pub fn Pixel.of(light: Rgb) -> Pixel {
   Pixel { red: to_byte(shown.r), green: to_byte(shown.g), blue: to_byte(shown.b) }
 }
 
+pub fn Pixel.brightness(self) -> Int { Int(@red) + @green + @blue }
+
 fn to_byte(level: F32) -> u8 { u8((level * 255.0 + 0.5).to_int_clamped(0, 255)) }
 
 pub type Canvas {

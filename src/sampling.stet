@@ -6,7 +6,7 @@
 // piece gets a ray of its own, which counts by the piece's length.
 import shading { Rgb }
 import vectors { vec3 }
-import ./eclipses { Exposure, Spot }
+import ./eclipses { Eclipse, Exposure, Spot }
 import ./rings { Slant }
 import ./scene { Ray, Scene }
 import ./sky { Vector }
@@ -41,6 +41,35 @@ type Cover = no_ring | no_edge | edges(way: Vector)
 data Line { point: Vector, way: Vector, low: F64, high: F64 }
 
 pub fn expose(view: Scene, side: Int, column: Int, row: Int) -> Spot {
+  exposure = gather_pixel(view, side, column, row)
+  spot = exposure.develop(1.0 / F32(sample_count))
+  moon = moon_lost_in_ring_shadow(exposure, spot) else return spot
+
+  // This moon may still have dimmed rays that stand for sunlight beside the rings' shadow. One
+  // shadow is inside the other, so the pixel takes whichever is darker alone. That can be the
+  // moon's where their edges all but touch, since its edge is sampled more coarsely.
+  ring_shaded = expose(view.without_shadow_of(moon), side, column, row)
+  moon_shaded = expose(view.without_shadow_of(:rings), side, column, row)
+  if moon_shaded.pixel.brightness() < ring_shaded.pixel.brightness() {
+    moon_shaded
+  } else {
+    ring_shaded
+  }
+}
+
+// A moon whose shadow shares a pixel with the rings', and doesn't show there.
+fn moon_lost_in_ring_shadow(exposure: Exposure, spot: Spot) -> Body? {
+  if not exposure.losses.any(loss => loss.eclipse.caster == :rings) { return none }
+
+  for loss in exposure.losses {
+    caster = loss.eclipse.caster
+    if caster is :moon(_) and not spot.eclipses.any(seen => seen.caster == caster) { return caster }
+  }
+
+  none
+}
+
+fn gather_pixel(view: Scene, side: Int, column: Int, row: Int) -> Exposure {
   width = 2.0 * view.field / F64(side)
   square = Square(view, place(view, width, F64(column) + 0.5, F64(row) + 0.5), width)
   var exposure = Exposure()
@@ -55,7 +84,7 @@ pub fn expose(view: Scene, side: Int, column: Int, row: Int) -> Spot {
     }
   }
 
-  exposure.develop(1.0 / F32(sample_count))
+  exposure
 }
 
 // The point that's so many pixels across and down from the view's top left corner.
@@ -168,13 +197,14 @@ fn Square.gather_line(self, line: Line, weight: F64, edit exposure: Exposure) {
 // Gathers the light at a point.
 fn Square.gather(self, point: Vector, weight: F64, edit exposure: Exposure) {
   ray = @view.ray(point)
-  @view.trace(ray, weight, edit exposure, ring_shade: @average_ring_shade(ray))
+  ring_shade = @average_ring_shade(ray, edit exposure)
+  @view.trace(ray, weight, edit exposure, ring_shade)
 }
 
 // If the edges of the rings' shadows fall near a ray, this sends a ray to each side of them, and
 // returns the share of all their sunlight that's stopped. Those rays only dim this one. Their own
 // light may be from a brighter place, so gathering it could make a shadow brighten the pixel.
-fn Square.average_ring_shade(self, ray: Ray) -> Rgb? {
+fn Square.average_ring_shade(self, ray: Ray, edit exposure: Exposure) -> Rgb? {
   (line, cuts) = try @line_across_shadows(ray)
   here = try @view.daylight(ray)
   if here.shade.blocker == some(Body.globe) { return none }
@@ -187,6 +217,11 @@ fn Square.average_ring_shade(self, ray: Ray) -> Rgb? {
     // Light that gets past the rings only to meet another shadow mustn't make this one paler.
     var stopped = there.shade.stopped
     if there.shade.blocker != here.shade.blocker { stopped = stopped.max(here.shade.stopped) }
+
+    // So that shadow bears on the pixel, even if none of the pixel's own rays meets it.
+    if there.shade.blocker is some(caster) {
+      exposure.withhold(Eclipse { caster, receiver: there.body }, shading.black)
+    }
 
     light = there.light * F32((to - from) / line.length())
     lost += light.times(stopped)

@@ -18,6 +18,7 @@ pub type Scene {
   pub readonly toward_sun: Vector,
   is_from_sun: Bool,  // whether the Sun is straight behind the viewer
   solids: List<Solid>,
+  casters: List<Solid>,  // those whose shadows are traced
   clouds: Clouds,
   moon_colors: List<Rgb>,
   ring_looks: List<Look>,
@@ -29,18 +30,27 @@ pub type Scene {
 pub fn Scene.new(world: Planet, viewpoint: Viewpoint, day: Day) -> Scene {
   eye = Camera(world, viewpoint, day)
   toward_sun = sky.toward_sun(world, day)
+  bodies = solids.on_day(world, day)
   Scene {
     camera: eye,
     field: viewpoint.field,
     toward_sun,
     is_from_sun: sky.is_same_way(eye.toward_viewer, toward_sun),
-    solids: solids.on_day(world, day),
+    solids: bodies,
+    casters: bodies,
     clouds: Clouds(world),
     moon_colors: world.moons.map(moon => clouds.reflectance(moon.color)),
     ring_looks: world.rings.map(ring => Look(ring, eye.toward_viewer, toward_sun)),
     rings_from_viewer: Slant.of(world.rings, eye.toward_viewer),
     rings_from_sun: Slant.of(world.rings, toward_sun),
   }
+}
+
+// The body is still there to be seen.
+pub fn Scene.without_shadow_of(self, caster: Body) -> Scene {
+  if caster == :rings { return Scene { ..self, rings_from_sun: none } }
+
+  Scene { ..self, casters: @casters.filter(solid => solid.body != caster) }
 }
 
 // A scene is in the planet's own coordinates. So if a viewer who is fixed in space has the same
@@ -211,11 +221,12 @@ fn Scene.shade(self, receiver: Body, point: Vector, unhidden: F64) -> Shade {
   // From the Sun, the sunlight came down the line of sight. Tracing that line again could round the
   // other way where it grazes an edge.
   if @is_from_sun {
-    return Shade { blocker: none, stopped: shading.gray(F32(1.0 - unhidden)) }
+    stopped = if @rings_from_sun is none { 0.0 } else { 1.0 - unhidden }
+    return Shade { blocker: none, stopped: shading.gray(F32(stopped)) }
   }
 
   blocker =
-    @solids.first_where(solid => solid.body != receiver and solid.shades(point, @toward_sun))?.body
+    @casters.first_where(solid => solid.body != receiver and solid.shades(point, @toward_sun))?.body
   rings_count = receiver != :rings and blocker != some(Body.globe)
   stopped = if rings_count { @stopped_by_rings(point) } else { 0.0 }
   Shade { blocker, stopped: shading.gray(F32(stopped)) }
