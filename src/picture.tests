@@ -599,3 +599,12 @@ test "as a moon's shadow slides through a ring's, neither makes a pixel brighter
     }
   }
 }
+
+test "a small moon's long, thin shadow on the rings is listed whichever way it lies" {
+  // The Sun is so low that the shadow is 66 pixels long, though only a quarter of a pixel wide.
+  small = Moon { ..moon(2.4, each(1.0, 3.0), radius: 0.0012), inclination: 0.05 }
+  rings: List<Ring> = [Ring { inner: 1.2, outer: 2.3, opacity: 0.9 }]
+  viewpoint = Viewpoint { azimuth: each(0.0, 56.31), elevation: 90.0, field: 2.5 }
+  view = render(Scene(Planet { ..upright, tilt: 0.2, rings, moons: [small] }, viewpoint, 90.0), 480)
+  expect view.sightings.any(seen => seen.eclipse.caster == :moon(0) and seen.pixel_count >= 60)
+}
