@@ -608,3 +608,51 @@ test "a small moon's long, thin shadow on the rings is listed whichever way it l
   view = render(Scene(Planet { ..upright, tilt: 0.2, rings, moons: [small] }, viewpoint, 90.0), 480)
   expect view.sightings.any(seen => seen.eclipse.caster == :moon(0) and seen.pixel_count >= 60)
 }
+
+test "however narrow a moon's shadow is, it takes from each pixel what the model says" {
+  set_time_limit(120s)
+  var rng = random.new(14), receivers = Map<Body, Int>()
+  for _ in 0..200 {
+    // The moon is from a fiftieth of a pixel wide to a whole one, and it's out of the view. Its
+    // shadow is a speck on the globe, or a streak on the rings that's longer the lower the Sun is.
+    tilt = 0.5 * 60.0.pow(rng.float())
+    far = Moon {
+      ..moon(1000.0, 0.14 * rng.float(), radius: 0.125 * 0.02.pow(rng.float())),
+      inclination: tilt,
+    }
+
+    bare = ringed(tilt, 0.9)
+    world = Planet { ..bare, moons: [far] }
+    (azimuth, elevation) = (360.0 * rng.float(), 50.0 + 40.0 * rng.float())
+    viewpoint = Viewpoint { azimuth, elevation, field: 3.0 }
+    (plain, view) = (Model(world, viewpoint, 90.0), Scene(world, viewpoint, 90.0))
+    spots = expose_all(view, 24)
+    for at, unshaded in render(Scene(bare, viewpoint, 90.0), 24).pixels {
+      // Only a pixel by the line from the Sun through the moon needs the model's many rays.
+      center = plain.right * (F64(at % 24) - 11.5) + plain.up() * (11.5 - F64(at / 24))
+      aside = (center - plain.moons[0] * 4.0).dot(plain.sun.cross(plain.way).normalize_or_zero())
+      if aside.abs() > 1.25 {
+        expect spots[at].pixel == unshaded
+        continue
+      }
+
+      lost = plain.rays_in(3.0, 24, at, count: 4181).sum(ray => {
+        ray.withheld
+          .map((eclipse, light) => {
+            if eclipse.caster == :moon(0) { F64(light.g) } else { 0.0 }
+          })
+          .sum()
+      }) / 4181.0
+
+      taken = light_of(unshaded.green) - light_of(spots[at].pixel.green)
+      one_level = light_of(unshaded.green + 1) - light_of(unshaded.green)
+      expect (taken - lost).abs() <= one_level + lost / 4.0
+
+      counted = spots[at].eclipses.filter(eclipse => eclipse.caster == :moon(0))
+      expect counted.is_empty() == (spots[at].pixel == unshaded)
+      for eclipse in counted { receivers.increment(eclipse.receiver) }
+    }
+  }
+
+  expect receivers[:globe] > 20 and receivers[:rings] > 100
+}
