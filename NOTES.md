@@ -1,7 +1,7 @@
 # Notes
 
 ## Open questions about the spec
-- Is an eighth of a pixel small enough for a shadow to go unlisted? The rule below says about a thirteenth, but the gaps between the rays are larger than that. Of 400 places in a pixel, a round shadow with a tenth of its area is missed at 6, and one with an eighth at none. A shadow that's missed isn't drawn either, so the list still matches the plate. More rays would be slower and would change every plate and its counts, so neither the rule nor the program has been changed.
+None.
 
 ## Rules that must always hold
 1. The axis points the same way in space all year.
@@ -21,7 +21,8 @@
 - The Sun is a point, and very far away, so shadows have sharp edges and there's no annular eclipse. The planet's orbit is a circle, and the views have no perspective.
 - A faint light from the viewer shows night sides and shadowed rings. Nothing else lights them: there's no glow from the rings on the globe, or from the globe on the rings.
 - At an exact equinox the rings get no sunlight, and cast no shadow. When they're edge-on only to the viewer, their shadow is still drawn and listed.
-- A shadow is visible if it changes a pixel by even one level in 255. Where shadows only do that together, the one that takes the most light is counted. A larger `--size` can list an eclipse that a smaller one doesn't. A speck of shadow that covers less than about a thirteenth of a pixel may fall between the rays, and then it's neither drawn nor listed.
+- A shadow is visible if it changes a pixel by even one level in 255. Where shadows only do that together, the one that takes the most light is counted. A larger `--size` can list an eclipse that a smaller one doesn't.
+- The shadow of a moon that's narrower than a pixel takes from each pixel just the light of the part that it covers, so the smaller it is the fainter.
 - Where shadows overlap, the light is put down to the globe first, then the rings, and then the largest moon. A moon's shadow that's wholly inside the globe's, an opaque ring's or a larger moon's is neither drawn nor listed. But one that all but touches the edge of the ring's shadow may darken a pixel there a little, and then it's listed.
 - The north pole is the one that the tilt is measured to, even past 90°. A moon with an inclination over 90° goes round backward.
 - By default, a view takes in the rings and the moons that orbit within 2 radii of their edge. A moon that's out of the view still casts shadows in it.

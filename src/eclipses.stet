@@ -31,6 +31,18 @@ pub fn Exposure.withhold(edit self, eclipse: Eclipse, light: Rgb) {
   }
 }
 
+// Takes away the light that a body's shadow took in a closer look at the same pixel.
+pub fn Exposure.cast_shadow(edit self, caster: Body, measured: Exposure) {
+  for loss in measured.losses {
+    if loss.eclipse.caster != caster { continue }
+
+    // At an outline, the closer look may have found light that this one never had.
+    taken = loss.light.min(@light)
+    @light -= taken
+    @withhold(loss.eclipse, taken)
+  }
+}
+
 // The light that there would be with no shadows.
 fn Exposure.unshaded(self) -> Rgb {
   var light = @light

@@ -5,7 +5,7 @@
 // its pixel, whichever crosses the edge more squarely. That line is cut at every edge, and each
 // piece gets a ray of its own, which counts by the piece's length.
 import shading { Rgb }
-import vectors { vec3 }
+import vectors { Vec2, vec3 }
 import ./eclipses { Eclipse, Exposure, Spot }
 import ./rings { Slant }
 import ./scene { Ray, Scene }
@@ -28,6 +28,10 @@ const reach = 0.5 + beam_width / 2.0
 const part_length = 4.0
 const max_parts = 32
 
+// A shadow that's narrower than a pixel is followed along this many lanes, of this many steps each.
+const lane_count = 8
+const lane_steps = 16
+
 const north = vec3(0.0, 0.0, 1.0)
 
 // One pixel of a view.
@@ -48,8 +52,8 @@ pub fn expose(view: Scene, side: Int, column: Int, row: Int) -> Spot {
   // This moon may still have dimmed rays that stand for sunlight beside the rings' shadow. One
   // shadow is inside the other, so the pixel takes whichever is darker alone. That can be the
   // moon's where their edges all but touch, since its edge is sampled more coarsely.
-  ring_shaded = expose(view.without_shadow_of(moon), side, column, row)
-  moon_shaded = expose(view.without_shadow_of(:rings), side, column, row)
+  ring_shaded = expose(view.without_shadows_of([moon]), side, column, row)
+  moon_shaded = expose(view.without_shadows_of([:rings]), side, column, row)
   if moon_shaded.pixel.brightness() < ring_shaded.pixel.brightness() {
     moon_shaded
   } else {
@@ -69,18 +73,32 @@ fn moon_lost_in_ring_shadow(exposure: Exposure, spot: Spot) -> Body? {
   none
 }
 
+// Gathers a pixel's samples, but measures each shadow that's too narrow for them by itself.
 fn gather_pixel(view: Scene, side: Int, column: Int, row: Int) -> Exposure {
   width = 2.0 * view.field / F64(side)
   square = Square(view, place(view, width, F64(column) + 0.5, F64(row) + 0.5), width)
+  sampled = square.gather_samples(column, row)
+  if sampled.light == shading.black { return sampled }  // There's nothing for a shadow to fall on.
+
+  narrow = view.casters.filter_map(caster => (caster.body, try square.gather_narrow_shadow(caster)))
+  if narrow.is_empty() { return sampled }
+
+  rest = view.without_shadows_of(narrow.map(((caster, _)) => caster))
+  var exposure = Square(rest, square.center, width).gather_samples(column, row)
+  for (caster, measured) in narrow { exposure.cast_shadow(caster, measured) }
+  exposure
+}
+
+fn Square.gather_samples(self, column: Int, row: Int) -> Exposure {
   var exposure = Exposure()
   for sample in 0..sample_count {
     across = F64(column) + (F64(sample) + 0.5) / F64(sample_count)
     down = F64(row) + (F64(sample * lattice_step % sample_count) + 0.5) / F64(sample_count)
-    point = place(view, width, across, down)
-    match square.cover {
-      :no_ring => square.gather(point, 1.0, edit exposure)
-      :no_edge => square.gather_line(square.beam(point), 1.0, edit exposure)
-      :edges(way) => square.gather_strip(point, way, edit exposure)
+    point = place(@view, @width, across, down)
+    match @cover {
+      :no_ring => @gather(point, 1.0, edit exposure)
+      :no_edge => @gather_line(@beam(point), 1.0, edit exposure)
+      :edges(way) => @gather_strip(point, way, edit exposure)
     }
   }
 
@@ -147,6 +165,56 @@ fn Square.steeper_way(self, start: Vector, landing: fn(Vector) -> Vector) -> Vec
 // The most that the square of the radius changes in a step from `start`, forward or back.
 fn radial_change(start: Vector, step: Vector) -> F64 {
   2.0 * start.dot(step).abs() + step.length_squared()
+}
+
+// Such a body, or its shadow, can slip between a pixel's samples.
+fn Square.is_wider_than(self, solid: Solid) -> Bool { @width > 2.0 * solid.radius }
+
+// Wherever a small body's shadow falls, it's seen in a narrow band that leads away from the Sun.
+// This gathers the light in the pixel's part of that band. Returns none if it has no such part, or
+// the body isn't small.
+fn Square.gather_narrow_shadow(self, caster: Solid) -> Exposure? {
+  if not @is_wider_than(caster) { return none }
+
+  eye = @view.camera
+  along = eye.project(-@view.toward_sun).normalize() else vectors.vec2(1.0, 0.0)
+  (aside, source) = (along.perpendicular(), eye.project(caster.center - @center))
+  to_corner = (along.x.abs() + along.y.abs()) * @width / 2.0
+  left = max(source.dot(aside) - caster.radius, -to_corner)
+  right = min(source.dot(aside) + caster.radius, to_corner)
+  if left >= right or source.dot(along) - caster.radius >= to_corner { return none }
+
+  (lane_width, way) = ((right - left) / F64(lane_count), eye.point_at(along.x, along.y))
+  var exposure = Exposure()
+  for lane in 0..lane_count {
+    start = aside * (left + lane_width * (F64(lane) + 0.5))
+    (low, high) = (-@distance_out(start, -along), @distance_out(start, along))
+    if low >= high { continue }
+
+    step = (high - low) / F64(lane_steps)
+    weight = F64(sample_count) * step * lane_width / (@width * @width)
+
+    // The lanes are staggered, so that a speck can't fall between two ranks of rays.
+    lead = step * (F64(lane * 5 % lane_count) + 0.5) / F64(lane_count)
+    for index in 0..lane_steps {
+      point = @center + eye.point_at(start.x, start.y) + way * (low + step * F64(index) + lead)
+      if @cover is :no_ring {
+        @gather(point, weight, edit exposure)
+      } else {
+        @gather_line(Line { point, way, low: -lead, high: step - lead }, weight, edit exposure)
+      }
+    }
+  }
+
+  exposure
+}
+
+// How far a line goes before it leaves the pixel. It starts at `start` from the pixel's center.
+fn Square.distance_out(self, start: Vec2<F64>, way: Vec2<F64>) -> F64 {
+  min(
+    (@width / 2.0 - if way.x < 0.0 { -start.x } else { start.x }) / way.x.abs(),
+    (@width / 2.0 - if way.y < 0.0 { -start.y } else { start.y }) / way.y.abs(),
+  )
 }
 
 // Gathers the light in a sample's own strip of the pixel, which runs along `way`.

@@ -18,7 +18,7 @@ pub type Scene {
   pub readonly toward_sun: Vector,
   is_from_sun: Bool,  // whether the Sun is straight behind the viewer
   solids: List<Solid>,
-  casters: List<Solid>,  // those whose shadows are traced
+  pub readonly casters: List<Solid>,  // those whose shadows are traced
   clouds: Clouds,
   moon_colors: List<Rgb>,
   ring_looks: List<Look>,
@@ -46,11 +46,13 @@ pub fn Scene.new(world: Planet, viewpoint: Viewpoint, day: Day) -> Scene {
   }
 }
 
-// The body is still there to be seen.
-pub fn Scene.without_shadow_of(self, caster: Body) -> Scene {
-  if caster == :rings { return Scene { ..self, rings_from_sun: none } }
-
-  Scene { ..self, casters: @casters.filter(solid => solid.body != caster) }
+// The bodies are still there to be seen.
+pub fn Scene.without_shadows_of(self, bodies: [Body]) -> Scene {
+  Scene {
+    ..self,
+    casters: @casters.filter(solid => not bodies.has(solid.body)),
+    rings_from_sun: if bodies.has(:rings) { none } else { @rings_from_sun },
+  }
 }
 
 // A scene is in the planet's own coordinates. So if a viewer who is fixed in space has the same
