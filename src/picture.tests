@@ -656,3 +656,10 @@ test "however narrow a moon's shadow is, it takes from each pixel what the model
 
   expect receivers[:globe] > 20 and receivers[:rings] > 100
 }
+
+test "wide rings that are edge-on don't leave a blank picture" {
+  (outer, side) = each((60.0, 17), (500.0, 101), (2000.0, 481))
+  world = Planet { ..upright, rings: [Ring { inner: 2.0, outer, opacity: 0.9 }] }
+  viewpoint = Viewpoint { azimuth: 0.0, elevation: 0.0, field: camera.fitting_field(world) }
+  expect render(Scene(world, viewpoint, 0.0), side).extent() == (1, 1)
+}
