@@ -663,3 +663,36 @@ test "wide rings that are edge-on don't leave a blank picture" {
   viewpoint = Viewpoint { azimuth: 0.0, elevation: 0.0, field: camera.fitting_field(world) }
   expect render(Scene(world, viewpoint, 0.0), side).extent() == (1, 1)
 }
+
+test "a globe or a moon that's smaller than a pixel has the model's light, and its eclipses" {
+  set_time_limit(120s)
+  var rng = random.new(15), eclipse_count = 0
+  for _ in 0..100 {
+    // The globe is from a tenth of a pixel wide to a whole one, and its moons keep close by it.
+    world = Planet { ..colorful_planet(edit rng), rings: [] }
+    (day, side) = (100.0 * rng.float(), 16 + rng.below(2))
+    field = F64(side) * 10.0.pow(rng.float())
+    viewpoint = random_viewpoint(edit rng, field)
+    plain = Model(world, viewpoint, day)
+    for at, spot in expose_all(Scene(world, viewpoint, day), side) {
+      if not (6 <= at % side <= 10 and 6 <= at / side <= 10) {
+        expect spot.pixel == canvas.black
+        continue
+      }
+
+      rays = plain.rays_in(field, side, at, count: 10_946)
+      light = average_of(rays.map(ray => ray.arriving))
+      expect levels_apart(spot.pixel, Pixel.of(light)) <= 2
+
+      for eclipse in Set.of(rays.flat_map(ray => ray.withheld.keys())) {
+        lost = average_of(rays.map(ray => ray.withheld.get(eclipse) else shading.black))
+        if levels_apart(Pixel.of(light), Pixel.of(light + lost)) > 2 {
+          expect spot.eclipses.has(eclipse)
+          eclipse_count += 1
+        }
+      }
+    }
+  }
+
+  expect eclipse_count > 10
+}
