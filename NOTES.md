@@ -22,7 +22,7 @@ None.
 - A faint light from the viewer shows night sides and shadowed rings. Nothing else lights them: there's no glow from the rings on the globe, or from the globe on the rings.
 - At an exact equinox the rings get no sunlight, and cast no shadow. When they're edge-on only to the viewer, their shadow is still drawn and listed.
 - A shadow is visible if it changes a pixel by even one level in 255. Where shadows only do that together, the one that takes the most light is counted. A larger `--size` can list an eclipse that a smaller one doesn't.
-- The shadow of a moon that's narrower than a pixel takes from each pixel just the light of the part that it covers, so the smaller it is the fainter.
+- A globe or a moon that's narrower than a pixel counts for just the part of each pixel that it covers, and so does its shadow. So the smaller it is the fainter, until it rounds to nothing.
 - Where shadows overlap, the light is put down to the globe first, then the rings, and then the largest moon. A moon's shadow that's wholly inside the globe's, an opaque ring's or a larger moon's is neither drawn nor listed. But one that all but touches the edge of the ring's shadow may darken a pixel there a little, and then it's listed.
 - The north pole is the one that the tilt is measured to, even past 90°. A moon with an inclination over 90° goes round backward.
 - By default, a view takes in the rings and the moons that orbit within 2 radii of their edge. A moon that's out of the view still casts shadows in it.
@@ -30,4 +30,4 @@ None.
 - A pole's letter or a moon's name is left out if there's no empty sky for it. The small map of the orbit never follows the Sun, and is seen from at least 25° off its plane.
 - The plate's font has only ASCII and the degree sign. It leaves accents off, and draws a box for anything else. The printed list has names in full.
 - The plate is a PPM whatever it's called, and replaces any file of that name but the planet's own.
-- There are at most 1,000 views, and 100 million pixels in all of them. That takes a minute or two on four cores, and about 1.5 GB. Hundreds of rings take several times as long.
+- There are at most 1,000 views, and 100 million pixels in all of them. That takes a minute or two on four cores, and about 1.5 GB. Hundreds of rings, or of moons, take several times as long.

@@ -4,6 +4,7 @@
 // some pixels and miss it at the next. So near an edge, each sample stands for a row or a column of
 // its pixel, whichever crosses the edge more squarely. That line is cut at every edge, and each
 // piece gets a ray of its own, which counts by the piece's length.
+import math { pi }
 import shading { Rgb }
 import vectors { Vec2, vec3 }
 import ./eclipses { Eclipse, Exposure, Spot }
@@ -13,8 +14,16 @@ import ./sky { Vector }
 import ./solids { Body, Solid }
 
 // Each pixel is sampled on a Fibonacci lattice, which is evenly spread in every direction.
+data Lattice { count: Int, step: Int }
+
+// Most pixels have this many samples. The weights of any pixel's samples add up to the same.
 const sample_count = 13
-const lattice_step = 8
+const usual_lattice = Lattice { count: sample_count, step: 8 }
+
+// A pixel with a small body in it has enough samples to put this many on the body. But it has no
+// more once each one stands for less light than the darkest level of a screen.
+const samples_on_small_body = 600.0
+const max_samples = 4181
 
 // In pixels. Away from their edges, nearly closed rings are sampled along a beam this wide. It's a
 // little more than the samples are apart, so nothing slips between them.
@@ -35,7 +44,13 @@ const lane_steps = 16
 const north = vec3(0.0, 0.0, 1.0)
 
 // One pixel of a view.
-type Square { view: read Scene, center: Vector, width: F64, cover: Cover = :no_ring }
+type Square {
+  view: read Scene,
+  center: Vector,
+  width: F64,
+  cover: Cover = :no_ring,
+  lattice: Lattice = usual_lattice,
+}
 
 // What a pixel may show of the rings. `way` is along its rows or its columns, across their edges.
 type Cover = no_ring | no_edge | edges(way: Vector)
@@ -78,7 +93,9 @@ fn gather_pixel(view: Scene, side: Int, column: Int, row: Int) -> Exposure {
   width = 2.0 * view.field / F64(side)
   square = Square(view, place(view, width, F64(column) + 0.5, F64(row) + 0.5), width)
   sampled = square.gather_samples(column, row)
-  if sampled.light == shading.black { return sampled }  // There's nothing for a shadow to fall on.
+
+  // Empty sky has no light to lose, and a finer lattice finds narrow shadows by itself.
+  if sampled.light == shading.black or square.lattice != usual_lattice { return sampled }
 
   narrow = view.casters.filter_map(caster => (caster.body, try square.gather_narrow_shadow(caster)))
   if narrow.is_empty() { return sampled }
@@ -90,15 +107,17 @@ fn gather_pixel(view: Scene, side: Int, column: Int, row: Int) -> Exposure {
 }
 
 fn Square.gather_samples(self, column: Int, row: Int) -> Exposure {
+  Lattice { count, step } = @lattice
+  weight = F64(sample_count) / F64(count)
   var exposure = Exposure()
-  for sample in 0..sample_count {
-    across = F64(column) + (F64(sample) + 0.5) / F64(sample_count)
-    down = F64(row) + (F64(sample * lattice_step % sample_count) + 0.5) / F64(sample_count)
+  for sample in 0..count {
+    across = F64(column) + (F64(sample) + 0.5) / F64(count)
+    down = F64(row) + (F64(sample * step % count) + 0.5) / F64(count)
     point = place(@view, @width, across, down)
     match @cover {
-      :no_ring => @gather(point, 1.0, edit exposure)
-      :no_edge => @gather_line(@beam(point), 1.0, edit exposure)
-      :edges(way) => @gather_strip(point, way, edit exposure)
+      :no_ring => @gather(point, weight, edit exposure)
+      :no_edge => @gather_line(@beam(point), weight, edit exposure)
+      :edges(way) => @gather_strip(point, way, weight, edit exposure)
     }
   }
 
@@ -112,7 +131,27 @@ fn place(view: Scene, width: F64, across: F64, down: F64) -> Vector {
 
 fn Square.new(view: Scene, center: Vector, width: F64) -> Square {
   square = Square { view, center, width }
-  Square { ..square, cover: square.find_cover() }
+  Square { ..square, cover: square.find_cover(), lattice: square.find_lattice() }
+}
+
+fn Square.find_lattice(self) -> Lattice {
+  var lattice = usual_lattice
+  for solid in @view.solids {
+    if not @is_wider_than(solid) { continue }
+
+    offset = @view.camera.project(solid.center - @center).max_abs_component()
+    if offset >= @width / 2.0 + solid.radius { continue }
+
+    // One that's behind a large body mustn't change how that looks.
+    if @view.ray(solid.center).hit is some(front) and not @is_wider_than(front.solid) { continue }
+
+    share = pi * (solid.radius / @width).powi(2)
+    while lattice.count < max_samples and share * F64(lattice.count) < samples_on_small_body {
+      lattice = Lattice { count: lattice.count + lattice.step, step: lattice.count }
+    }
+  }
+
+  lattice
 }
 
 fn Square.find_cover(self) -> Cover {
@@ -222,9 +261,9 @@ fn Square.distance_out(self, start: Vec2<F64>, way: Vec2<F64>) -> F64 {
 // At the tip of a nearly closed ring, a line can graze the ring and run along inside it. So the
 // strip is split lengthwise wherever a line would just touch an edge, and such a line counts only
 // for as much as the ring is wide.
-fn Square.gather_strip(self, point: Vector, way: Vector, edit exposure: Exposure) {
+fn Square.gather_strip(self, point: Vector, way: Vector, weight: F64, edit exposure: Exposure) {
   slant = @slant()
-  half = @width / F64(2 * sample_count)
+  half = @width / F64(2 * @lattice.count)
   across = Line { point, way: way.cross(@view.camera.toward_viewer), low: -half, high: half }
 
   // A line can only touch an edge where it comes closest to the planet, in the direction `aside`.
@@ -239,7 +278,7 @@ fn Square.gather_strip(self, point: Vector, way: Vector, edit exposure: Exposure
 
   across.each_piece(touches, (from, to, _) => {
     line = @line(across.at((from + to) / 2.0), way)
-    @gather_line(line, (to - from) / across.length(), edit exposure)
+    @gather_line(line, weight * (to - from) / across.length(), edit exposure)
   })
 }
 

@@ -17,7 +17,7 @@ pub type Scene {
   pub readonly field: Field,
   pub readonly toward_sun: Vector,
   is_from_sun: Bool,  // whether the Sun is straight behind the viewer
-  solids: List<Solid>,
+  pub readonly solids: List<Solid>,
   pub readonly casters: List<Solid>,  // those whose shadows are traced
   clouds: Clouds,
   moon_colors: List<Rgb>,
