@@ -185,3 +185,17 @@ test "the plate and the list are of the planet, days and viewpoint that were giv
       == plate.compose("Seasons of Thalia", subtitle, panels, 20).ppm()
   })
 }
+
+test "two moons in the same place are refused" with scenarios {
+  moon = `"radius": 0.2, "orbit": 3, "period": 9}`
+  with_tool(() => {
+    write_file(
+      "plain.json",
+      plain.replace("}", `, "moons": [{"name": "A", ` + moon + `, {"name": "B", ` + moon + "]}"),
+    )
+    expect draw("-d 0") == CommandResult {
+      exit_code: 2,
+      stderr: "seasons: plain.json: the moons A and B overlap on day 0\n",
+    }
+  })
+}
