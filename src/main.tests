@@ -1,7 +1,10 @@
 // These tests run the real main on a simulated machine.
+import json
+import random
 import server/scenarios {
   CommandResult, check_all_or_nothing, read_file, read_file_bytes, run_command, write_file,
 }
+import ./model { Model, random_planet, random_viewpoint }
 
 const plain = `{"name": "Plain", "tilt": 30, "year": 360}`
 const overturned = `{"name": "Plain", "tilt": 200, "year": 360}`
@@ -198,4 +201,37 @@ test "two moons in the same place are refused" with scenarios {
       stderr: "seasons: plain.json: the moons A and B overlap on day 0\n",
     }
   })
+}
+
+test "a planet is refused just when the model has two moons overlap in a view" with scenarios {
+  var rng = random.new(16), refused_count = 0
+  with_tool(() => {
+    for _ in 0..60 {
+      // All four of these moons are on orbits that cross.
+      var world = random_planet(edit rng, [])
+      var moons = world.moons + random_planet(edit rng, []).moons
+      for index, edit moon in moons {
+        (moon.name, moon.orbit) = ("M{index}", 1.6 + 0.5 * rng.float())
+      }
+
+      world.moons = moons
+      days = [100.0 * rng.float(), 100.0 * rng.float()]
+      var is_impossible = false
+      for day in days {
+        places = Model(world, random_viewpoint(edit rng, field: 3.0), day).moons
+        for one in 0..4 {
+          for other in 0..one {
+            gap = (places[one] - places[other]).length() - moons[one].radius - moons[other].radius
+            if gap < 0.0 { is_impossible = true }
+          }
+        }
+      }
+
+      write_file("plain.json", json.encode(world))
+      expect draw("-d {days[0]} -d {days[1]}").exit_code == if is_impossible { 2 } else { 0 }
+      if is_impossible { refused_count += 1 }
+    }
+  })
+
+  expect 10 < refused_count < 50
 }
