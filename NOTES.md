@@ -24,6 +24,7 @@ None.
 - A shadow is visible if it changes a pixel by even one level in 255. Where shadows only do that together, the one that takes the most light is counted. A larger `--size` can list an eclipse that a smaller one doesn't.
 - A globe or a moon that's narrower than a pixel counts for just the part of each pixel that it covers, and so does its shadow. So the smaller it is the fainter, until it rounds to nothing.
 - Where shadows overlap, the light is put down to the globe first, then the rings, and then the largest moon. A moon's shadow that's wholly inside the globe's, an opaque ring's or a larger moon's is neither drawn nor listed. But one that all but touches the edge of the ring's shadow may darken a pixel there a little, and then it's listed.
+- Two moons can't overlap on a day that's shown. Their orbits may cross, and a moon may pass through a ring.
 - The north pole is the one that the tilt is measured to, even past 90°. A moon with an inclination over 90° goes round backward.
 - By default, a view takes in the rings and the moons that orbit within 2 radii of their edge. A moon that's out of the view still casts shadows in it.
 - Bands get soft edges and slight waves, and rings get fine ringlets. These only change colors, and the clouds don't turn from day to day.

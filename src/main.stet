@@ -67,6 +67,15 @@ fn read_planet(file: cli.File) -> Planet {
   planet.parse(source) catch e { fail Failure.bad_input("{file}: {e}") }
 }
 
+// Real moons can have orbits that cross, so only the days that are shown count.
+fn check_moons_apart(file: cli.File, world: Planet, days: [Day]) {
+  for day in days {
+    (one, other) = sky.overlapping_moons(world.moons, day) else continue
+    names = "{world.moons[one].name} and {world.moons[other].name}"
+    fail Failure.bad_input("{file}: the moons {names} overlap on day {day}")
+  }
+}
+
 fn draw_panels(
   world: Planet,
   viewpoint: Viewpoint,
@@ -130,6 +139,8 @@ fn run(options: Options) {
       "the views can't have more than {max_traced_pixels.with_commas()} pixels in all"
     )
   }
+
+  check_moons_apart(options.planet, world, days)
 
   viewpoint = options.viewpoint(world)
   panels = draw_panels(world, viewpoint, days, options.size)

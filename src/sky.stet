@@ -38,6 +38,19 @@ pub fn moon_position(moon: Moon, day: Day) -> Vector {
   (at_node * angle.cos() + at_top * angle.sin()) * moon.orbit
 }
 
+// The places in the list of two moons that overlap on a day, if any do.
+pub fn overlapping_moons(moons: [Moon], day: Day) -> (Size, Size)? {
+  centers = moons.map(moon => moon_position(moon, day))
+  for later in 0..moons.size {
+    for earlier in 0..later {
+      apart = (centers[later] - centers[earlier]).length()
+      if apart < moons[earlier].radius + moons[later].radius { return (earlier, later) }
+    }
+  }
+
+  none
+}
+
 // Whether a unit direction lies in the plane of the equator and the rings. The allowance is for
 // rounding: the sine of 180° isn't quite 0.
 pub fn is_edge_on(direction: Vector) -> Bool { direction.z.abs() < 1e-12 }
