@@ -5,7 +5,8 @@ import random
 import shading
 import ./camera { Viewpoint }
 import ./canvas { Pixel }
-import ./planet { Planet, Ring }
+import ./model { colorful_planet, difference, random_viewpoint }
+import ./planet { Moon, Planet, Ring }
 
 // The green light that a pixel stands for, before gamma.
 fn green(pixel: Pixel) -> F64 { F64(shading.srgb(u32(pixel.green)).b) }
@@ -123,4 +124,56 @@ test "a shadow stays even where it turns from rows to columns, and over a ring t
     (1.10691, 79.701, -34.171, 16.547, 214.837),
   )
   expect compare_on_globe([(1.0, 1.1), (outer, 2.0)], tilt, azimuth, elevation, day) > 0
+}
+
+test "the rings' shadow on one body doesn't depend on the color of another" {
+  black = colors.rgb(0, 0, 0)
+  var rng = random.new(17)
+  for _ in 0..100 {
+    (world, viewpoint) = (colorful_planet(edit rng), random_viewpoint(edit rng, field: 1.5))
+    day = 100.0 * rng.float()
+    globe_alone = Planet {
+      ..world,
+      rings: world.rings.map(ring => Ring { ..ring, color: black }),
+      moons: world.moons.map(moon => Moon { ..moon, color: black }),
+    }
+
+    views = [world, globe_alone, Planet { ..world, color: black, bands: [] }].map(
+      painted => Scene(painted, viewpoint, day)
+    )
+    for at in 0..16 * 16 {
+      lights = views.map(view => gather_pixel(view, 16, at % 16, at / 16).light)
+      expect difference(lights[0], lights[1] + lights[2]) < 1e-4
+    }
+  }
+}
+
+test "a shadow that ends partway across nearly closed rings takes its share of each pixel" {
+  set_time_limit(120s)
+  rings: List<Ring> = [Ring { inner: 1.2, outer: 3.0, opacity: 0.9 }]
+  var rng = random.new(18), error = 0.0, total = 0.0
+  for _ in 0..60 {
+    // The globe is black, and the rings are from a tenth of a pixel to a whole one across.
+    world = Planet {
+      name: "P",
+      tilt: 5.0 + 40.0 * rng.float(),
+      year: 360.0,
+      color: colors.rgb(0, 0, 0),
+      rings,
+    }
+
+    viewpoint = Viewpoint { azimuth: 0.0, elevation: any_scale(edit rng, 0.4, 4.0), field: 3.2 }
+    view = Scene(world, viewpoint, 20.0 + 140.0 * rng.float())
+    for at in 0..16 * 16 {
+      spot = expose(view, 16, at % 16, at / 16)
+      if spot.eclipses.is_empty() { continue }
+
+      wanted = green(finely(view, 16, at % 16, at / 16))
+      error += (green(spot.pixel) - wanted).abs()
+      total += wanted
+    }
+  }
+
+  // With one ray for each piece of a line, it's out by 9%.
+  expect error < 0.06 * total
 }
