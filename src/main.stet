@@ -106,6 +106,16 @@ fn list_captions(panels: [Panel]) -> Text {
 }
 
 fn run(options: Options) {
+  // The panels are of the planet, viewpoint, days and size that were given.
+  claim before draw_panels(world, viewpoint, days, side) {
+    identical(viewpoint, options.viewpoint(world))
+      and identical(days, options.days_to_show(world)[..])
+      and side == options.size
+      and any read_planet(file) returned given {
+        identical(file, options.planet) and identical(world, given)
+      }
+  }
+
   // The plate that's saved and the list that's printed are of the same panels.
   claim before plate.compose(_, _, panels, _) {
     any draw_panels returned drawn { identical(panels, drawn) }

@@ -25,6 +25,8 @@ fn globe(world: Planet) -> Solid {
 
 // The globe, and then the moons from the largest to the smallest.
 pub fn on_day(world: Planet, day: Day) -> List<Solid> {
+  claim result.size == world.moons.size + 1
+  claim result.any(solid => solid.body == :globe)
   claim every solid in result {
     if solid.body == :globe { identical(solid, globe(world)) }
   }
