@@ -1,7 +1,8 @@
 # Notes
 
 ## Open questions about the spec
-None.
+- Should a moon that passes through a ring be refused, or two moons that would collide on a day that isn't shown? Both are accepted, since Saturn has moonlets in its rings, and Janus and Epimetheus share an orbit. The alternative is to refuse any orbit that comes within reach of a ring or another orbit.
+- Should the default view stop widening before the globe gets too small to see? It takes in all of the rings. If they reach more than about 25 radii for each pixel of `--size`, which is 12,000 by default, the globe can round to black, and then an edge-on view is empty. So is one of a globe that's flattened to less than a thirteenth of a pixel, if it lies along the pixels' edges. The alternatives are to crop such rings, or always to draw a dot. `--field` gives a closer view.
 
 ## Rules that must always hold
 1. The axis points the same way in space all year.
@@ -29,6 +30,7 @@ None.
 - By default, a view takes in the rings and the moons that orbit within 2 radii of their edge. A moon that's out of the view still casts shadows in it.
 - Bands get soft edges and slight waves, and rings get fine ringlets. These only change colors, and the clouds don't turn from day to day.
 - A pole's letter or a moon's name is left out if there's no empty sky for it. The small map of the orbit never follows the Sun, and is seen from at least 25° off its plane.
+- A caption rounds its day to a hundredth, and its latitudes to a tenth. The view and the season's name use the exact day.
 - The plate's font has only ASCII and the degree sign. It leaves accents off, and draws a box for anything else. The printed list has names in full.
 - The plate is a PPM whatever it's called, and replaces any file of that name but the planet's own.
 - There are at most 1,000 views, and 100 million pixels in all of them. That takes a minute or two on four cores, and about 1.5 GB. Hundreds of rings, or of moons, take several times as long.

@@ -35,7 +35,7 @@ A planet is a JSON file, like those in planets/. Lengths are in the planet's equ
 | `color` | Its clouds, where there's no band |
 | `bands` | Each has latitudes **`from`** and **`to`**, and a **`color`**. A later one covers an earlier one |
 | `rings` | Each has an **`inner`** and an **`outer`** radius, an **`opacity`** from 0 to 1 as seen face-on, and a `color`. They can't overlap |
-| `moons` | Each has a **`name`**, a **`radius`**, the radius of its **`orbit`**, a **`period`** and a `color`. Its orbit may have an `inclination` to the equator, and a `node`, where it crosses going north, counted from the Sun's direction on day 0. `phase` is how far past the node it is on day 0 |
+| `moons` | Each has a **`name`**, a **`radius`**, the radius of its **`orbit`**, a **`period`** and a `color`. Its orbit may have an `inclination` to the equator, and a `node`, where it crosses going north, counted from the Sun's direction on day 0. `phase` is how far past the node it is on day 0. Two moons can't overlap on a day that's shown |
 
 ## How sure it is
 The proofs are about runs that finish, and they don't reach the geometry or the amounts of light. Those are tested against a separate model, in src/model.tests, on drawn planets, days and viewpoints. It shares only the patterns of the clouds and the ringlets with the program.
@@ -46,14 +46,15 @@ The proofs are about runs that finish, and they don't reach the geometry or the 
 
 **The list of eclipses**
 - Proved: a pixel counts toward an eclipse if giving back the light that's recorded for that shadow would change its color. It counts toward no other, except just one of several that only show together. A pixel that counts toward none would look the same with all of that light given back. A view's eclipses are just those with at least one such pixel in its picture, each once and with the right count.
-- Proved: a view's caption has one line for each of its eclipses and for no other, and says "No eclipse is visible" just when there's none. A run that succeeds prints those captions in order, and nothing else. The plate is made from the same views, and the step that sets a caption for it leaves out no entry.
-- Only tested: the wording of a line, turning light into a color, and that the views are of the days and viewpoint that were asked for. So is laying out the plate: long lines lose no letters, each view has its own caption, labels and map, and those cover nothing in it.
-- Only tested: a pixel counts toward an eclipse only if the model sees that shadow within a sixth of a pixel of it. It does count if the model's shadow covers a seventh of it and darkens it by two levels. A round shadow an eighth of a pixel in area is listed wherever in the pixel it falls.
+- Proved: a view's caption has one line for each of its eclipses and for no other, and says "No eclipse is visible" just when there's none. A run that succeeds prints those captions in order, and nothing else. The plate is made from the same views, which are of the planet that was read, at the size that was given. The step that sets a caption for the plate leaves out no entry.
+- Only tested: the wording of a line, turning light into a color, and working out the days and the viewpoint from the options. So is laying out the plate: long lines lose no letters, each view has its own caption, labels and map, and those cover nothing in it.
+- Only tested: a pixel counts toward an eclipse only if the model sees that shadow within a sixth of a pixel of it. On the planets that are tried, it does count if the model's shadow covers a seventh of it and darkens it by two levels, though a sliver that size can be missed on others. A moon that's out of the view changes no pixel that doesn't count toward its eclipse.
 
 **Shadows**
 - Proved: when the Sun is straight behind the viewer, tracing a line of sight records no shadow cast by the globe or by a moon.
 - Only tested: that the right viewpoints count as being there, and that from there an opaque ring's shadow isn't listed and a translucent ring's is.
 - Only tested: shadows fall where the model puts them, along 400,000 lines of sight. Along 200,000 more, each gets as much light as the model gives it, and each shadow takes as much. Whole pixels are within a level of the model's, or by an edge, within a quarter of its contrast.
+- Only tested: a moon's shadow that's narrower than a pixel takes the model's light from each pixel, to within a level and a quarter of that light. A globe or a moon that's smaller than a pixel is within two levels of the model's.
 - Only tested: an opaque ring lets no sunlight through, and the shadow of a moon or of edge-on rings makes no pixel brighter.
 
 **The rings**
@@ -63,6 +64,6 @@ The proofs are about runs that finish, and they don't reach the geometry or the 
 - Only tested: a ring that's narrower than a pixel gives each pixel the light of the part that's in it, at any opening, to within one level and a tenth of the ring's light nearby. Narrow rings and their shadows are even lines across the globe too.
 
 **Your planet and your files**
-- Checked at run time: the planet and the options, as they're read. It's proved that those checks let through no ring or moon that's inside the globe, and no rings that overlap. The other limits, the reasons that are given, and that a good planet is accepted are only tested.
+- Checked at run time: the planet and the options, as they're read. It's proved that those checks let through no ring or moon that's inside the globe, and no rings that overlap. The other limits, that moons which overlap in a view are refused, the reasons that are given, and that a good planet is accepted are only tested.
 - Proved: a run changes no file except by one save of `--out`, after finding that it isn't the planet's file. A run that's refused saves nothing, and one that succeeds has saved its plate.
 - Only tested: that a crash, a power cut or a failing disk during that save leaves the old plate or the new one.
