@@ -223,7 +223,8 @@ fn Square.gather_narrow_shadow(self, caster: Solid) -> Exposure? {
   right = min(source.dot(aside) + caster.radius, to_corner)
   if left >= right or source.dot(along) - caster.radius >= to_corner { return none }
 
-  (lane_width, way) = ((right - left) / F64(lane_count), eye.point_at(along.x, along.y))
+  lane_width = (right - left) / F64(lane_count)
+  (way, sideways) = (eye.point_at(along.x, along.y), eye.point_at(aside.x, aside.y))
   var exposure = Exposure()
   for lane in 0..lane_count {
     start = aside * (left + lane_width * (F64(lane) + 0.5))
@@ -237,15 +238,25 @@ fn Square.gather_narrow_shadow(self, caster: Solid) -> Exposure? {
     lead = step * (F64(lane * 5 % lane_count) + 0.5) / F64(lane_count)
     for index in 0..lane_steps {
       point = @center + eye.point_at(start.x, start.y) + way * (low + step * F64(index) + lead)
-      if @cover is :no_ring {
-        @gather(point, weight, edit exposure)
-      } else {
-        @gather_line(Line { point, way, low: -lead, high: step - lead }, weight, edit exposure)
-      }
+      lengthwise = Line { point, way, low: -lead, high: step - lead }
+      crosswise = Line { point, way: sideways, low: -lane_width / 2.0, high: lane_width / 2.0 }
+      @gather_patch(lengthwise, crosswise, weight, edit exposure)
     }
   }
 
   exposure
+}
+
+// Gathers the light in a rectangle that two lines span. A narrow ring could lie beside either of
+// them, so this takes the one that crosses the rings more squarely.
+fn Square.gather_patch(self, one: Line, other: Line, weight: F64, edit exposure: Exposure) {
+  if @cover is :no_ring { return @gather(one.point, weight, edit exposure) }
+
+  slant = @slant()
+  middle = slant.landing(@center)
+  is_steeper = radial_change(middle, slant.landing(one.way * (@width / 2.0)))
+    > radial_change(middle, slant.landing(other.way * (@width / 2.0)))
+  @gather_line(if is_steeper { one } else { other }, weight, edit exposure)
 }
 
 // How far a line goes before it leaves the pixel. It starts at `start` from the pixel's center.

@@ -177,3 +177,38 @@ test "a shadow that ends partway across nearly closed rings takes its share of e
   // With one ray for each piece of a line, it's out by 9%.
   expect error < 0.06 * total
 }
+
+test "a narrow shadow takes its share of a narrow ring, even where it runs along it" {
+  var rng = random.new(19), shaded_count = 0
+  for _ in 0..150 {
+    // The Sun is low, and the shadow is less than a pixel wide. It grazes the side of the ring.
+    ring = Ring { inner: 3.0, outer: 3.0 + any_scale(edit rng, 0.002, 0.02), opacity: 0.9 }
+    bare = Planet { name: "P", tilt: 3.0, year: 360.0, color: colors.rgb(0, 0, 0), rings: [ring] }
+    far = Moon {
+      name: "M",
+      radius: 0.05 + 0.04 * rng.float(),
+      orbit: 1000.0,
+      period: 360.0,
+      phase: (0.00297 + 0.00006 * rng.float()).to_degrees(),
+      inclination: 3.0,
+    }
+
+    viewpoint = Viewpoint {
+      azimuth: 20.0 * rng.float() - 10.0,
+      elevation: any_scale(edit rng, 3.0, 20.0),
+      field: 3.3,
+    }
+
+    views = [bare, Planet { ..bare, moons: [far] }].map(world => Scene(world, viewpoint, 90.0))
+    wanted = views.map(view => walked(view, ring, 32).sum(pixel => green(pixel)))
+    drawn = views.map(view => {
+      List.filled_by(32 * 32, at => green(expose(view, 32, at % 32, at / 32).pixel)).sum()
+    })
+
+    (lost, taken) = (wanted[0] - wanted[1], drawn[0] - drawn[1])
+    expect (taken - lost).abs() <= lost / 5.0 + 2.0 * one_level(canvas.black)
+    if lost > 4.0 * one_level(canvas.black) { shaded_count += 1 }
+  }
+
+  expect shaded_count > 20
+}
