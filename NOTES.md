@@ -1,8 +1,8 @@
 # Notes
 
 ## Open questions about the spec
-- Should a moon that passes through a ring be refused, or two moons that would collide on a day that isn't shown? Both are accepted, since Saturn has moonlets in its rings, and Janus and Epimetheus share an orbit. The alternative is to refuse any orbit that comes within reach of a ring or another orbit.
-- Should the default view stop widening before the globe gets too small to see? It takes in all of the rings. If they reach more than about 25 radii for each pixel of `--size`, which is 12,000 by default, the globe can round to black, and then an edge-on view is empty. So is one of a globe that's flattened to less than a thirteenth of a pixel, if it lies along the pixels' edges. The alternatives are to crop such rings, or always to draw a dot. `--field` gives a closer view.
+- Should `--find` count eclipses of or by the rings on a planet with a tilt of 0 or 180? The Sun is in their plane all year, where they get no light and cast no shadow, so it finds none. The alternative is to count a line of sunlight that runs along them, and pass over every such eclipse.
+- Should a ring with an opacity of 0 be part of the sheet that `--find` times? It is, since it has edges. The alternative is to leave it out, as the picture does.
 
 ## Rules that must always hold
 1. The axis points the same way in space all year.
@@ -12,6 +12,9 @@
 5. The rings' unlit face shows only the light that gets through them: it's never brighter than the lit face, and an opaque ring is dark there.
 6. A planet that can't exist is refused with the reason, and a run that fails never damages my files.
 7. An unshadowed ring never shows a gap or a clump that I didn't give it.
+8. No eclipse that's sought in the span is missed or taken twice before the search stops, however small the moon or grazing the shadow.
+9. A found eclipse is named only when its shadow falls on a visible pixel of its own view, and is passed over only when none of its five moments shows it.
+10. Giving a found view's printed day to `--day`, with the same viewpoint, size and field, draws the same view and lists the same shadows.
 
 ## Other rules that a user would notice
 - Every shadow that one body casts on another is an eclipse, including the globe's on the rings and the rings' on the globe. Those that involve a moon are listed first.
@@ -25,12 +28,15 @@
 - A shadow is visible if it changes a pixel by even one level in 255. Where shadows only do that together, the one that takes the most light is counted. A larger `--size` can list an eclipse that a smaller one doesn't.
 - A globe or a moon that's narrower than a pixel counts for just the part of each pixel that it covers, and so does its shadow. So the smaller it is the fainter, until it rounds to nothing.
 - Where shadows overlap, the light is put down to the globe first, then the rings, and then the largest moon. A moon's shadow that's wholly inside the globe's, an opaque ring's or a larger moon's is neither drawn nor listed. But one that all but touches the edge of the ring's shadow may darken a pixel there a little, and then it's listed.
-- Two moons can't overlap on a day that's shown. Their orbits may cross, and a moon may pass through a ring.
+- Two moons can't overlap on a day that's shown. They may collide on other days, and a moon may pass through a ring. For `--find`, two bodies that overlap each eclipse the other.
+- An equinox doesn't split an eclipse of or by the rings in two. Any other break in an eclipse does, though one of less than a millionth of a day may go unnoticed.
+- No moon can be named exactly "the globe" or "the rings". `--of` and `--on` match names exactly too, so "The Globe" is a moon.
 - The north pole is the one that the tilt is measured to, even past 90°. A moon with an inclination over 90° goes round backward.
 - By default, a view takes in the rings and the moons that orbit within 2 radii of their edge. A moon that's out of the view still casts shadows in it.
 - Bands get soft edges and slight waves, and rings get fine ringlets. These only change colors, and the clouds don't turn from day to day.
 - A pole's letter or a moon's name is left out if there's no empty sky for it. The small map of the orbit never follows the Sun, and is seen from at least 25° off its plane.
-- A caption rounds its day to a hundredth, and its latitudes to a tenth. The view and the season's name use the exact day.
+- A caption rounds its latitudes to a tenth. Without `--find`, `--from` or `--to` it rounds its day to a hundredth, and the view and the season's name use the exact day.
+- With any of those, each view is of a day that's been rounded to four decimals, even without `--find`. So views that are spread less than 0.0001 day apart can repeat a day, or round up to the span's end.
 - The plate's font has only ASCII and the degree sign. It leaves accents off, and draws a box for anything else. The printed list has names in full.
 - The plate is a PPM whatever it's called, and replaces any file of that name but the planet's own.
 - There are at most 1,000 views, and 100 million pixels in all of them. That takes a minute or two on four cores, and about 1.5 GB. Hundreds of rings, or of moons, take several times as long.
