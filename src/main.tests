@@ -235,3 +235,15 @@ test "a planet is refused just when the model has two moons overlap in a view" w
 
   expect 10 < refused_count < 50
 }
+
+test "a moon can't have the name of the globe or the rings" with scenarios {
+  (name, is_refused) =
+    each(("the globe", true), ("the rings", true), ("The Globe", false), ("the ring", false))
+  moon = "\{\"name\": \"{name}\", " + `"radius": 0.2, "orbit": 3, "period": 9}`
+  with_tool(() => {
+    write_file("plain.json", plain.replace("}", ", \"moons\": [{moon}]}"))
+    result = draw("-d 0")
+    expect result.exit_code == if is_refused { 2 } else { 0 }
+    expect result.stderr.contains(`a moon can't be named "the globe" or "the rings"`) == is_refused
+  })
+}

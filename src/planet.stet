@@ -27,8 +27,13 @@ pub data Ring {
   color: Paint = colors.rgb(222, 208, 184),
 } where inner < outer, "`inner` must be less than `outer`"
 
+// Captions, --of and --on use these two names for the planet's own parts.
+pub type MoonName = Name
+  where it != "the globe" and it != "the rings",
+    "a moon can't be named \"the globe\" or \"the rings\""
+
 pub data Moon {
-  name: Name,
+  name: MoonName,
   radius: MoonRadius,
   orbit: Distance,
   period: Days,
