@@ -9,11 +9,14 @@ import ./solids { Body }
 
 pub data Caption { title: Text, facts: List<Text>, eclipses: List<Text> }
 
+// The day of a view, and how its caption gives that.
+pub data Occasion { day: Day, decimals: Int = 2 }
+
 // `index` counts the views from 0.
 pub fn Caption.new(
   index: Size,
   world: Planet,
-  day: Day,
+  occasion: Occasion,
   view: Scene,
   sightings: [Sighting],
 ) -> Caption {
@@ -26,7 +29,7 @@ pub fn Caption.new(
   // It says that there's no eclipse just when there's none.
   claim result.facts.has("No eclipse is visible") == sightings.is_empty()
 
-  var facts: List<Text> = [sunlight(world, day)]
+  var facts: List<Text> = [sunlight(world, occasion)]
   if not world.rings.is_empty() {
     facts.push(describe_face(rings.face(view.camera.toward_viewer, view.toward_sun)))
   }
@@ -36,7 +39,7 @@ pub fn Caption.new(
   ordered =
     sightings.sorted_by(sighting => (not involves_moon(sighting.eclipse), -sighting.pixel_count))
   Caption {
-    title: "{index + 1}. {season(world, day)}",
+    title: "{index + 1}. {season(world, occasion.day)}",
     facts,
     eclipses: ordered.map(sighting => describe_sighting(world, sighting)),
   }
@@ -117,16 +120,16 @@ fn season(world: Planet, day: Day) -> Str {
 }
 
 // Says where the Sun is overhead, and where it doesn't set.
-fn sunlight(world: Planet, day: Day) -> Text {
-  sun = sky.toward_sun(world, day)
-  if sky.is_edge_on(sun) { return "Day {number(day)}: Sun over the equator" }
+fn sunlight(world: Planet, occasion: Occasion) -> Text {
+  (sun, day) = (sky.toward_sun(world, occasion.day), number(occasion.day, occasion.decimals))
+  if sky.is_edge_on(sun) { return "Day {day}: Sun over the equator" }
 
   latitude = sun.z.abs().atan2(sun.xy().length()).to_degrees()
   side = if sun.z > 0.0 { "N" } else { "S" }
   overhead = "Sun over {number(latitude, 1)}°{side}"
-  "Day {number(day)}: {overhead}, never sets beyond {number(90.0 - latitude, 1)}°{side}"
+  "Day {day}: {overhead}, never sets beyond {number(90.0 - latitude, 1)}°{side}"
 }
 
-fn number(value: F64, places: Int = 2) -> Text {
+fn number(value: F64, places: Int) -> Text {
   value.to_fixed(places).trim_end_chars("0").trim_suffix(".")
 }

@@ -10,15 +10,15 @@ expect season(sideways, 359.9) == "Northern winter"
 expect season(sideways, 360.0.nextafter(0.0)) == "Northern spring equinox"
 expect season(Planet { ..sideways, tilt: each(0.0, 180.0) }, 90.0) == "No seasons"
 
-expect sunlight(sideways, 180.0) == "Day 180: Sun over the equator"
-expect sunlight(sideways, 90.0) == "Day 90: Sun over 82°N, never sets beyond 8°N"
+expect sunlight(sideways, Occasion { day: 180.0 }) == "Day 180: Sun over the equator"
+expect sunlight(sideways, Occasion { day: 90.0 }) == "Day 90: Sun over 82°N, never sets beyond 8°N"
 
-expect sunlight(Planet { ..sideways, tilt: 23.4 }, 270.0)
+expect sunlight(Planet { ..sideways, tilt: 23.4 }, Occasion { day: 270.0 })
   == "Day 270: Sun over 23.4°S, never sets beyond 66.6°S"
 
 fn listing(world: Planet, day: Day, azimuth: F64, sightings: [Sighting] = []) -> Text {
   view = Scene(world, Viewpoint { azimuth, elevation: 0.0, field: 3.0 }, day)
-  Caption(0, world, day, view, sightings).listing()
+  Caption(0, world, Occasion { day }, view, sightings).listing()
 }
 
 const ringed = Planet {

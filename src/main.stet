@@ -5,13 +5,14 @@ import cli
 import io
 import system
 import ./camera { Viewpoint }
-import ./captions { Caption }
+import ./captions { Caption, Occasion }
 import ./guides { Guides }
 import ./picture
 import ./planet { Planet }
 import ./plate { Panel }
 import ./scene { Scene }
 import ./sky { Day }
+import ./span { Span }
 
 // The whole plate is held in memory, and this much of it takes about a minute to trace.
 const max_traced_pixels = 100_000_000
@@ -20,21 +21,27 @@ const max_traced_pixels = 100_000_000
 data Options {
   planet: cli.File,                   // a JSON file that describes the planet
   out: cli.File,                      // where to save the plate, as a PPM picture
-  views: ViewCount?,                  // show N days, evenly spread over the year (default: 12)
+  views: ViewCount?,                  // show N days, evenly spread over the span (default: 12)
   days: ChosenDays,                   // show this day, counted from the northern spring equinox
+  from: Day?,                         // start the span on this day (default: 0)
+  to: Day?,                           // end the span on this day (default: a year after its start)
   size: picture.Side = 480,           // the width of each view
   azimuth: planet.Angle = 40.0,       // stand this far along the Sun's path from its place on day 0
   elevation: planet.Latitude = 35.0,  // stand this far above the planet's orbit
   follow_sun: Bool,                   // count the azimuth from the Sun's place on each day
   // show this far from the planet's center (default: the rings and near moons)
   field: camera.Field?,
-} where views is none or days.is_empty(), "give --views or --day, but not both"
+}
+  where views is none or days.is_empty(), "give --views or --day, but not both",
+    days.is_empty() or (from is none and to is none), "--day can't go with --from or --to"
 
 Options is cli.Cli {
   planet as "PLANET"
   out as "-o --out PLATE"
   views as "-n --views N"
   days as "-d --day DAY"
+  from as "--from DAY"
+  to as "--to DAY"
   size as "-s --size PIXELS"
   azimuth as "--azimuth DEGREES"
   elevation as "--elevation DEGREES"
@@ -55,8 +62,34 @@ fn Options.viewpoint(self, world: Planet) -> Viewpoint {
   }
 }
 
-fn Options.days_to_show(self, world: Planet) -> List<Day> {
-  if @days.is_empty() { sky.days_around_year(world, @views else 12) } else { @days }
+fn Options.view_count(self) -> ViewCount {
+  if @days.is_empty() { @views else 12 } else { @days.size }
+}
+
+// Returns none if no option asks for a span.
+fn Options.span(self, world: Planet) -> Span? {
+  if @from is none and @to is none { return none }
+
+  start = (@from else 0.0).abs()  // -0 would be printed with its sign.
+  end: F64 = @to else (start + world.year)
+  if end > F64(span.last_day) {
+    fail Failure.bad_input(
+      "the span can't end past day {span.last_day.with_commas()}, but it ends on day {end}"
+    )
+  }
+
+  if end <= start { fail Failure.bad_input("the span must end after it starts") }
+
+  Span { start, end }
+}
+
+fn Options.days_to_show(self, world: Planet, within: Span?) -> List<Occasion> {
+  if within is some(days) {
+    return days.spread(@view_count()).map(day => Occasion { day, decimals: span.decimals })
+  }
+
+  days = if @days.is_empty() { sky.days_around_year(world, @view_count()) } else { @days }
+  days.map(day => Occasion { day })
 }
 
 // The ways that a run can fail. Each one holds the message for the user.
@@ -68,8 +101,8 @@ fn read_planet(file: cli.File) -> Planet {
 }
 
 // Real moons can have orbits that cross, so only the days that are shown count.
-fn check_moons_apart(file: cli.File, world: Planet, days: [Day]) {
-  for day in days {
+fn check_moons_apart(file: cli.File, world: Planet, days: [Occasion]) {
+  for Occasion { day, .. } in days {
     (one, other) = sky.overlapping_moons(world.moons, day) else continue
     names = "{world.moons[one].name} and {world.moons[other].name}"
     fail Failure.bad_input("{file}: the moons {names} overlap on day {day}")
@@ -79,20 +112,20 @@ fn check_moons_apart(file: cli.File, world: Planet, days: [Day]) {
 fn draw_panels(
   world: Planet,
   viewpoint: Viewpoint,
-  days: [Day],
+  days: [Occasion],
   side: picture.Side,
 ) -> List<Panel> {
   // Each day has a panel, in order, whose caption is made from that panel's own picture.
   claim result.size == days.size
   claim every index, panel in result {
-    view = Scene(world, viewpoint, days[index])
+    view = Scene(world, viewpoint, days[index].day)
     identical(panel.picture, picture.render(view, side))
       and panel.caption == Caption(index, world, days[index], view, panel.picture.sightings)
       and identical(panel.guides, Guides(world, viewpoint, view))
   }
 
   List.filled_by(days.size, index => {
-    view = Scene(world, viewpoint, days[index])
+    view = Scene(world, viewpoint, days[index].day)
     drawn = picture.render(view, side)
     caption = Caption(index, world, days[index], view, drawn.sightings)
     Panel { picture: drawn, caption, guides: Guides(world, viewpoint, view) }
@@ -109,7 +142,8 @@ fn run(options: Options) {
   // The panels are of the planet, viewpoint, days and size that were given.
   claim before draw_panels(world, viewpoint, days, side) {
     identical(viewpoint, options.viewpoint(world))
-      and identical(days, options.days_to_show(world)[..])
+      and (options.span(world) returns within
+        and identical(days, options.days_to_show(world, within)[..]))
       and side == options.size
       and any read_planet(file) returned given {
         identical(file, options.planet) and identical(world, given)
@@ -143,13 +177,13 @@ fn run(options: Options) {
     fail Failure.bad_input("the plate would overwrite the planet's file")
   }
 
-  days = options.days_to_show(world)
-  if days.size * options.size * options.size > max_traced_pixels {
+  if options.view_count() * options.size * options.size > max_traced_pixels {
     fail Failure.bad_input(
       "the views can't have more than {max_traced_pixels.with_commas()} pixels in all"
     )
   }
 
+  days = options.days_to_show(world, options.span(world))
   check_moons_apart(options.planet, world, days)
 
   viewpoint = options.viewpoint(world)

@@ -178,7 +178,7 @@ test "the plate and the list are of the planet, days and viewpoint that were giv
       [2000.0, 300.0],
     ),
   )
-  panels = draw_panels(world, viewpoint, days, 20)
+  panels = draw_panels(world, viewpoint, days.map(day => Occasion { day }), 20)
   viewer = if viewpoint.follows_sun { "goes round with the Sun" } else { "is fixed in space" }
   subtitle = "Its axis is tilted by 98°, and its year is 3600 days long. The viewer {viewer}."
   with_tool(() => {
@@ -246,4 +246,56 @@ test "a moon can't have the name of the globe or the rings" with scenarios {
     expect result.exit_code == if is_refused { 2 } else { 0 }
     expect result.stderr.contains(`a moon can't be named "the globe" or "the rings"`) == is_refused
   })
+}
+
+const far = `"tilt": 0, "moons": [{"name": "Far", "radius": 0.1, "orbit": 25, "period": 9}]`
+
+test "views are spread over a span, and are of the days that are printed" with scenarios {
+  with_tool(() => {
+    expect listing(far, "--from 9.19 --to 9.29 -n 3 --field 1.5") == """
+      1. No seasons
+        Day 9.19: Sun over the equator
+        * Shadow of Far on the globe (272 pixels)
+
+      2. No seasons
+        Day 9.2233: Sun over the equator
+        * Shadow of Far on the globe (562 pixels)
+
+      3. No seasons
+        Day 9.2567: Sun over the equator
+        * Shadow of Far on the globe (781 pixels)
+
+      """
+  })
+}
+
+fn printed_days(list: Str) -> List<Text> {
+  list.lines().filter_map(line => "{(try line.strip_prefix("  Day ")).cut(':').0}")
+}
+
+test "a span is a year from day 0 by default, and only its days get four decimals" with scenarios {
+  (options, days) = each(
+    ("--from 100.12345678 -n 2", "100.1235 280.1235"),
+    ("--to 1 -n 3", "0 0.3333 0.6667"),
+    ("--from -0 -n 1", "0"),
+    ("--from 999640 -n 2", "999640 999820"),
+    ("-d 100.12345678", "100.12"),
+    ("-n 7", "0 51.43 102.86 154.29 205.71 257.14 308.57"),
+  )
+  with_tool(() => { expect printed_days(draw(options).stdout).join(" ") == days })
+}
+
+fn expect_refusal(result: CommandResult, reason: Str) {
+  expect result.stderr.contains(reason)
+  expect result.exit_code == 2 and result.stdout == "" and read_file_bytes("p.ppm") is none
+}
+
+test "a bad span is refused with the reason" with scenarios {
+  (options, reason) = each(
+    (each("-d 1 --from 0", "-d 1 --to 5"), "--day can't go with"),
+    (each("--from -0.001", "--to -1"), "must be 0 or more"),
+    (each("--to 0", "--from 5 --to 5", "--from 5 --to 4"), "must end after it starts"),
+    (each("--to 1000000.001", "--from 999640.001", "--from 1.7e308"), "past day 1,000,000"),
+  )
+  with_tool(() => expect_refusal(draw(options), reason))
 }
