@@ -303,3 +303,89 @@ pub fn random_viewpoint(edit rng: random.Rng, field: F64) -> Viewpoint {
   (azimuth, elevation) = (720.0 * rng.float() - 360.0, 180.0 * rng.float() - 90.0)
   Viewpoint { azimuth, elevation, follows_sun: rng.below(2) == 0, field }
 }
+
+// How much larger an eclipse's moon would have to be, for a line of sunlight to pass through the
+// caster and then the receiver. It's negative if one does.
+pub fn Model.clearance(self, eclipse: Eclipse) -> F64 {
+  (index, other, way) = match (eclipse.caster, eclipse.receiver) {
+    (caster, :moon(receiver)) => (receiver, caster, @sun)
+    (:moon(caster), receiver) => (caster, receiver, -@sun)
+    else => panic("it has no moon")
+  }
+
+  @distance_to(other, @moons[index], way) - @world.moons[index].radius
+}
+
+// How near a ray comes to a body. If it misses, it comes nearest on the body's outline.
+fn Model.distance_to(self, body: Body, from: Vector, way: Vector) -> F64 {
+  match body {
+    :moon(index) => ray_distance(from, way, @moons[index]) - @world.moons[index].radius
+    :globe => {
+      if first_root(@form(way, way), @form(from, way), @form(from, from) - 1.0) is not none {
+        return 0.0
+      }
+
+      // The outline is a ball's, flattened.
+      pole = (
+        way + @axis * (way.dot(@axis) * (1.0 / (1.0 - @world.flattening) - 1.0))
+      ).normalize_or_zero()
+      first = pole.unit_perpendicular() else panic("the pole is a direction")
+      least_around(degrees => {
+        point = turned(first, pole, degrees)
+        ray_distance(from, way, point - @axis * (point.dot(@axis) * @world.flattening))
+      })
+    }
+    :rings => panic("the rings aren't timed")
+  }
+}
+
+fn ray_distance(from: Vector, way: Vector, point: Vector) -> F64 {
+  offset = point - from
+  if offset.dot(way) > 0.0 { offset.cross(way).length() } else { offset.length() }
+}
+
+// The least value of a function of an angle. It tries every other degree, and narrows each dip
+// down.
+fn least_around(value: fn(F64) -> F64) -> F64 {
+  values = List.filled_by(180, at => value(2.0 * F64(at)))
+  var least = F64.infinity()
+  for at in 0..180 {
+    if values[at] > min(values[(at + 1) % 180], values[(at + 179) % 180]) { continue }
+
+    var low = 2.0 * F64(at - 1), high = 2.0 * F64(at + 1)
+    for _ in 0..70 {
+      third = (high - low) / 3.0
+      if value(low + third) < value(high - third) { high -= third } else { low += third }
+    }
+
+    least = min(least, value(low))
+  }
+
+  least
+}
+
+// Its two moons are large or tiny, and may pass through its rings and each other. Their orbits and
+// its equator are often in nearly one plane, and its year may be as short as a month.
+pub fn wandering_planet(edit rng: random.Rng) -> Planet {
+  world = random_planet(edit rng, [])
+  var moons: List<Moon> = world.moons
+  for edit moon in moons {
+    moon.orbit = 1.5 + 2.5 * rng.float()
+    moon.radius *= [1.0, 1.0, 0.1, 1e-6][rng.below(4)]
+    moon.inclination = [0.0, 180.0, 0.03 * moon.inclination, moon.inclination][rng.below(4)]
+  }
+
+  var rings: List<Ring> = [
+    Ring { inner: 1.0 + rng.float(), outer: 2.1, opacity: 0.5 },
+    Ring { inner: 2.3, outer: 2.4 + rng.float(), opacity: 0.9 },
+  ]
+  rng.shuffle(edit rings)
+  Planet {
+    ..world,
+    tilt: world.tilt * [1.0, 0.03][rng.below(2)],
+    year: [100.0, 100.0, 1.0][rng.below(3)],
+    flattening: [0.0, world.flattening, 0.9][rng.below(3)],
+    rings,
+    moons,
+  }
+}
