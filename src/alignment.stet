@@ -25,7 +25,7 @@ pub fn outlook(world: Planet, eclipse: Eclipse, day: Day) -> Outlook {
   ray = Ray { moon, start: sky.moon_position(moon, day), way, turning: tau / world.year }
   match other {
     :globe => ray.to_globe(1.0 - world.flattening)
-    :rings => panic("the rings aren't timed")
+    :rings => ray.to_rings(world)
     :moon(second) => ray.to_moon(world.moons[second], day)
   }
 }
@@ -42,6 +42,10 @@ fn Ray.top_speed(self, radius: F64) -> F64 {
 
 // How near the ray comes to something, and how far `along` itself that is.
 data Approach { distance: F64, along: F64 }
+
+fn Approach.or_nearer(self, other: Approach) -> Approach {
+  if other.distance < @distance { other } else { self }
+}
 
 fn Ray.approach(self, point: Vector) -> Approach {
   along = max((point - @start).dot(@way), 0.0)
@@ -80,8 +84,59 @@ fn Ray.to_globe(self, polar_radius: F64) -> Outlook {
   Outlook { ..in_line, is_eclipsed: in_line.is_eclipsed and @start.dot(@way) < 0.0 }
 }
 
+// The rings count as one sheet. A ray that doesn't go through that comes nearest to it at one of
+// its edges, or else at the ray's own start.
+fn Ray.to_rings(self, world: Planet) -> Outlook {
+  // With no tilt, the Sun is in their plane all year, where no light can meet them.
+  if sky.is_edge_on(sky.from_space(vec3(0.0, 1.0, 0.0), world.tilt)) {
+    return Outlook { is_eclipsed: false, steady_days: F64.infinity() }
+  }
+
+  inner = world.rings.min_by(ring => ring.inner)?.inner else panic("the planet has rings")
+  outer = world.rings.max_by(ring => ring.outer)?.outer else panic("the planet has rings")
+  edge = @approach_circle(inner).or_nearer(@approach_circle(outer))
+  from_axis = @start.xy().length()
+  from_start = @start.z.hypot(from_axis - from_axis.clamp(inner, outer))
+  landing = @start - @way * (@start.z / @way.z)
+  goes_through = @start.z * @way.z < 0.0 and inner < landing.length() < outer
+  (distance, speed) = (min(edge.distance, from_start), @top_speed(outer))
+  if not goes_through and distance >= @moon.radius { return @outlook_at(distance, speed) }
+
+  // The sheet is the same all the way round, so it may as well turn with the moon, which then
+  // moves only because its orbit is inclined. This lets a small moon in the rings take long steps.
+  lean = min(@moon.inclination, 180.0 - @moon.inclination).to_radians()
+  drift = lean * orbital_speed(@moon)
+  past_edge = min(drift + edge.along * (tau / @moon.period + @turning), speed)
+
+  // The eclipse lasts as long as any reason for it does.
+  on_edge = (@moon.radius - edge.distance) / past_edge
+  in_sheet = (@moon.radius - from_start) / drift
+  through = if goes_through { min(edge.distance / speed, from_start / drift) } else { 0.0 }
+  Outlook {
+    is_eclipsed: true,
+    steady_days: on_edge.max_ignoring_nan(in_sheet).max_ignoring_nan(through),
+  }
+}
+
+// Seen along the ray, a circle in the plane of the rings is an ellipse. Either half of that may be
+// behind the ray's start, so this tries both, and the point that's nearest to the start.
+fn Ray.approach_circle(self, radius: F64) -> Approach {
+  sideways = @sideways()
+  (upward, forward) = (sideways.cross(@way), vec3(-sideways.y, sideways.x, 0.0))
+  outward = vec3(@start.x, @start.y, 0.0).normalize() else sideways
+  var nearest = @approach(outward * radius)
+  for top in [forward * radius, -forward * radius] {
+    (across, up) =
+      nearest_on_arch(radius, top.dot(upward), @start.dot(sideways), @start.dot(upward))
+    nearest = nearest.or_nearer(@approach(sideways * (radius * across) + top * up))
+  }
+
+  nearest
+}
+
 // An arch is the half of an ellipse whose points are `(width * across, height * up)`, where
-// `(across, up)` is a unit direction and `up` isn't negative. It's no higher than `width`.
+// `(across, up)` is a unit direction and `up` isn't negative. `height` may be, but is no
+// larger than `width`.
 //
 // This goes down from its top for as long as that leads nearer to `(x, y)`, and returns the
 // direction where it stops.

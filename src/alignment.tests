@@ -1,12 +1,13 @@
 import random
 import ./model { Model, random_viewpoint, wandering_planet }
+import ./planet { Ring }
 import ./solids { Body }
 
 fn pairs_with(other: Body) -> List<Eclipse> {
   [Eclipse { caster: :moon(0), receiver: other }, Eclipse { caster: other, receiver: :moon(0) }]
 }
 
-const others: [Body; 2] = [:globe, :moon(1)]
+const others: [Body; 3] = [:globe, :rings, :moon(1)]
 
 test "there's an eclipse just when the model has a line of sunlight through both bodies" {
   other = others[each(0..others.size)]
@@ -64,4 +65,16 @@ test "the Sun can be straight over a pole" {
   moon = Moon { name: "M", radius: 0.1, orbit: 3.0, period: 360.0, inclination: 90.0 }
   world = Planet { name: "P", tilt: 90.0, year: 360.0, moons: [moon] }
   expect pairs_with(:globe).map(pair => outlook(world, pair, 90.0).is_eclipsed) == [true, false]
+}
+
+test "a moonlet in the rings shades them and is shaded for good, unless the planet has no tilt" {
+  (tilt, is_eclipsed) = each((26.0, true), (0.0, false), (180.0, false))
+  moon = Moon { name: "M", radius: 1e-12, orbit: 1.7, period: 0.5, inclination: each(0.0, 180.0) }
+  ring = Ring { inner: 1.5, outer: 2.0, opacity: each(0.0, 0.5) }
+  world = Planet { name: "P", tilt, year: 360.0, rings: [ring], moons: [moon] }
+  for eclipse in pairs_with(:rings) {
+    for day in [0.0, 10.1, 180.0] {
+      expect outlook(world, eclipse, day) == Outlook { is_eclipsed, steady_days: F64.infinity() }
+    }
+  }
 }

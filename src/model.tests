@@ -316,7 +316,8 @@ pub fn Model.clearance(self, eclipse: Eclipse) -> F64 {
   @distance_to(other, @moons[index], way) - @world.moons[index].radius
 }
 
-// How near a ray comes to a body. If it misses, it comes nearest on the body's outline.
+// How near a ray comes to a body. If it misses, it comes nearest on the body's outline, or where
+// it starts.
 fn Model.distance_to(self, body: Body, from: Vector, way: Vector) -> F64 {
   match body {
     :moon(index) => ray_distance(from, way, @moons[index]) - @world.moons[index].radius
@@ -335,7 +336,25 @@ fn Model.distance_to(self, body: Body, from: Vector, way: Vector) -> F64 {
         ray_distance(from, way, point - @axis * (point.dot(@axis) * @world.flattening))
       })
     }
-    :rings => panic("the rings aren't timed")
+    :rings => {
+      edges = @world.rings.flat_map(ring => [ring.inner, ring.outer]).sorted_by(edge => edge)
+      (inner, outer) = (edges[0], edges[edges.size - 1])
+      t = -from.dot(@axis) / way.dot(@axis)
+      if t > 0.0 and inner < (from + way * t).length() < outer { return 0.0 }
+
+      is_over_them = inner < from.cross(@axis).length() < outer
+      var least = if is_over_them { from.dot(@axis).abs() } else { F64.infinity() }
+      for edge in [inner, outer] {
+        least = min(
+          least,
+          least_around(
+            degrees => ray_distance(from, way, turned(vec3(edge, 0.0, 0.0), @axis, degrees))
+          ),
+        )
+      }
+
+      least
+    }
   }
 }
 
