@@ -37,7 +37,7 @@ pub fn Caption.new(
   if sightings.is_empty() { facts.push("No eclipse is visible") }
 
   ordered =
-    sightings.sorted_by(sighting => (not involves_moon(sighting.eclipse), -sighting.pixel_count))
+    sightings.sorted_by(sighting => (not sighting.eclipse.involves_moon(), -sighting.pixel_count))
   Caption {
     title: "{index + 1}. {season(world, occasion.day)}",
     facts,
@@ -75,10 +75,6 @@ table describe_face(face: Face) -> Str {
   :unlit       => "Rings: unlit face"
   :edge_on     => "Rings: edge-on, so out of sight"
   :edge_to_sun => "Rings: edge-on to the Sun, so dark"
-}
-
-fn involves_moon(eclipse: Eclipse) -> Bool {
-  eclipse.caster is :moon(_) or eclipse.receiver is :moon(_)
 }
 
 fn describe_sighting(world: Planet, sighting: Sighting) -> Text {

@@ -10,6 +10,8 @@ import ./solids { Body }
 
 pub data Eclipse { caster: Body, receiver: Body }
 
+pub fn Eclipse.involves_moon(self) -> Bool { @caster is :moon(_) or @receiver is :moon(_) }
+
 pub data Loss { eclipse: Eclipse, light: Rgb }
 
 // The light that has been gathered for one pixel.
