@@ -1,7 +1,7 @@
 // One square view of a scene.
 import parallel
 import ./canvas { Pixel }
-import ./eclipses { Sighting, Spot }
+import ./eclipses { Eclipse, Sighting, Spot }
 import ./sampling
 import ./scene { Scene }
 
@@ -34,6 +34,13 @@ pub fn render(view: Scene, side: Side) -> Picture {
     sightings: eclipses.sightings(spots),
     is_blank: spots.map(spot => spot.pixel == canvas.black and spot.eclipses.is_empty()),
   }
+}
+
+// Traces just one pixel, and says whether it counts toward an eclipse.
+pub fn counts_toward(view: Scene, side: Side, column: Size, row: Size, eclipse: Eclipse) -> Bool {
+  require column < side, row < side
+
+  sampling.expose(view, side, column, row).eclipses.has(eclipse)
 }
 
 // Whether there's nothing to see at a pixel. One that an eclipse has turned black isn't empty.

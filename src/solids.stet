@@ -62,6 +62,23 @@ pub fn Solid.shades(self, point: Vector, toward_sun: Vector) -> Bool {
   @exit(point, toward_sun) is some(distance) and distance > 0.0
 }
 
+// Where a line passes nearest to a body's center, once heights are stretched to make it a sphere.
+pub data Pass {
+  along: F64,      // how far along the line that is
+  offset: Vector,  // from the center, stretched
+}
+
+pub fn Solid.pass(self, point: Vector, direction: Vector) -> Pass {
+  (offset, step) = (@stretched(point - @center), @stretched(direction))
+  along = -offset.dot(step) / step.length_squared()
+  Pass { along, offset: offset + step * along }
+}
+
+// How much further a line goes inside the body, if its pass has an offset of this length.
+pub fn Solid.half_chord(self, offset: F64, direction: Vector) -> F64 {
+  ((@radius * @radius - offset * offset) / @stretched(direction).length_squared()).sqrt()
+}
+
 // Which way is up, at a point on its surface.
 pub fn Solid.normal(self, point: Vector) -> Vector {
   @stretched(@stretched(point - @center)).normalize_or_zero()
