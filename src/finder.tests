@@ -1,0 +1,72 @@
+import random
+import ./model { random_viewpoint, wandering_planet }
+import ./planet { Moon }
+
+// Times the whole span first, and draws the whole view for each moment that it tries.
+fn plain_find(observer: Observer, days: Span, wanted: Size) -> Findings {
+  Observer { world, viewpoint, side } = observer
+  var findings = Findings {}, table = Timetable(world, timetable.moon_eclipses(world), days)
+  for event in table.take_until(2e6) {
+    Span { start, end } = event.days
+    moments = [0.5, 0.3, 0.7, 0.1, 0.9].map(share => (start + share * (end - start)).round_to(4))
+    chosen = moments.first_where(day => {
+      sightings = picture.render(Scene(world, viewpoint, day), side).sightings
+      sightings.any(seen => seen.eclipse == event.eclipse)
+        and sky.overlapping_moons(world.moons, day) is none
+    })
+
+    if chosen is some(day) {
+      findings.shown.push(Showing { event, day })
+    } else {
+      findings.passed_over += 1
+    }
+
+    if findings.shown.size == wanted { break }
+  }
+
+  findings
+}
+
+test "a search finds what a plain one does" {
+  set_time_limit(120s)
+  var rng = random.new(25), shown_count = 0, passed_count = 0
+  for _ in 0..12 {
+    // Slow moons spread the eclipses over many of the search's stretches.
+    world = wandering_planet(edit rng)
+    slow = Planet {
+      ..world,
+      year: 100.0,
+      moons: world.moons.map(moon => Moon { ..moon, period: 15.0 * moon.period }),
+    }
+
+    observer = Observer { world: slow, viewpoint: random_viewpoint(edit rng, field: 4.0), side: 16 }
+    (days, wanted) = (Span { start: 10.0 * rng.float(), end: 35.0 }, 1 + rng.below(9))
+    findings = observer.find(timetable.moon_eclipses(slow), days, wanted)
+    expect findings == plain_find(observer, days, wanted)
+    shown_count += findings.shown.size
+    passed_count += findings.passed_over
+  }
+
+  expect shown_count > 20 and passed_count > 10
+}
+
+test "a moment is skipped if any two moons overlap, and the others are tried in order" {
+  // Far's shadow is in sight all through this span. Each twin meets Lone at one of its moments.
+  moments = [9.23, 9.22, 9.24, 9.21, 9.25]
+  skipped = each(0..=5)
+  var moons: List<Moon> = [
+    Moon { name: "Far", radius: 0.1, orbit: 25.0, period: 9.0 },
+    Moon { name: "Lone", radius: 0.01, orbit: 40.0, period: 1e12, phase: 90.0 },
+  ]
+  for day in moments[..skipped] {
+    moons.push(Moon { ..moons[1], name: "Twin {day}", period: 10.0, phase: 90.0 - 36.0 * day })
+  }
+
+  world = Planet { name: "P", tilt: 0.0, year: 360.0, moons }
+  viewpoint = Viewpoint { azimuth: 20.0, elevation: 0.0, field: 1.5 }
+  sought = [Eclipse { caster: :moon(0), receiver: :globe }]
+  findings =
+    Observer { world, viewpoint, side: 32 }.find(sought, Span { start: 9.205, end: 9.255 }, 12)
+  expect findings.shown.map(showing => F64(showing.day)) == moments[skipped..].first_items(1)
+  expect findings.passed_over == skipped / 5
+}
