@@ -6,11 +6,13 @@ import ./rings { Face }
 import ./scene { Scene }
 import ./sky { Day }
 import ./solids { Body }
+import ./span
+import ./timetable { Event }
 
 pub data Caption { title: Text, facts: List<Text>, eclipses: List<Text> }
 
-// The day of a view, and how its caption gives that.
-pub data Occasion { day: Day, decimals: Int = 2 }
+// The day of a view, the places to print it to, and any eclipse that it was chosen for.
+pub data Occasion { day: Day, decimals: Int = 2, found: Event? = none }
 
 // `index` counts the views from 0.
 pub fn Caption.new(
@@ -29,7 +31,9 @@ pub fn Caption.new(
   // It says that there's no eclipse just when there's none.
   claim result.facts.has("No eclipse is visible") == sightings.is_empty()
 
-  var facts: List<Text> = [sunlight(world, occasion)]
+  var facts = List<Text>()
+  if occasion.found is some(event) { facts.push(describe_event(world, event)) }
+  facts.push(sunlight(world, occasion))
   if not world.rings.is_empty() {
     facts.push(describe_face(rings.face(view.camera.toward_viewer, view.toward_sun)))
   }
@@ -75,6 +79,12 @@ table describe_face(face: Face) -> Str {
   :unlit       => "Rings: unlit face"
   :edge_on     => "Rings: edge-on, so out of sight"
   :edge_to_sun => "Rings: edge-on to the Sun, so dark"
+}
+
+fn describe_event(world: Planet, event: Event) -> Text {
+  Eclipse { caster, receiver } = event.eclipse
+  (start, end) = (number(event.days.start, span.decimals), number(event.days.end, span.decimals))
+  "Found: {name(world, caster)} on {name(world, receiver)}, day {start} to {end}"
 }
 
 fn describe_sighting(world: Planet, sighting: Sighting) -> Text {

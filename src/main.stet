@@ -6,6 +6,7 @@ import io
 import system
 import ./camera { Viewpoint }
 import ./captions { Caption, Occasion }
+import ./finder { Observer }
 import ./guides { Guides }
 import ./picture
 import ./planet { Planet }
@@ -13,27 +14,30 @@ import ./plate { Panel }
 import ./scene { Scene }
 import ./sky { Day }
 import ./span { Span }
+import ./timetable
 
 // The whole plate is held in memory, and this much of it takes about a minute to trace.
 const max_traced_pixels = 100_000_000
 
 // Draws a ringed planet through its year, and lists the eclipses in each view.
 data Options {
-  planet: cli.File,                   // a JSON file that describes the planet
-  out: cli.File,                      // where to save the plate, as a PPM picture
-  views: ViewCount?,                  // show N days, evenly spread over the span (default: 12)
-  days: ChosenDays,                   // show this day, counted from the northern spring equinox
-  from: Day?,                         // start the span on this day (default: 0)
-  to: Day?,                           // end the span on this day (default: a year after its start)
-  size: picture.Side = 480,           // the width of each view
-  azimuth: planet.Angle = 40.0,       // stand this far along the Sun's path from its place on day 0
+  planet: cli.File,  // a JSON file that describes the planet
+  out: cli.File,  // where to save the plate, as a PPM picture
+  views: ViewCount?,  // show N days, evenly spread over the span (default: 12)
+  days: ChosenDays,  // show this day, counted from the northern spring equinox
+  from: Day?,  // start the span on this day (default: 0)
+  to: Day?,  // end the span on this day (default: a year after its start)
+  find: Bool,  // show the first N eclipses of or by moons that can be seen in the span
+  size: picture.Side = 480,  // the width of each view
+  azimuth: planet.Angle = 40.0,  // stand this far along the Sun's path from its place on day 0
   elevation: planet.Latitude = 35.0,  // stand this far above the planet's orbit
-  follow_sun: Bool,                   // count the azimuth from the Sun's place on each day
+  follow_sun: Bool,  // count the azimuth from the Sun's place on each day
   // show this far from the planet's center (default: the rings and near moons)
   field: camera.Field?,
 }
   where views is none or days.is_empty(), "give --views or --day, but not both",
-    days.is_empty() or (from is none and to is none), "--day can't go with --from or --to"
+    days.is_empty() or (not find and from is none and to is none),
+    "--day can't go with --find, --from or --to"
 
 Options is cli.Cli {
   planet as "PLANET"
@@ -68,7 +72,7 @@ fn Options.view_count(self) -> ViewCount {
 
 // Returns none if no option asks for a span.
 fn Options.span(self, world: Planet) -> Span? {
-  if @from is none and @to is none { return none }
+  if not @find and @from is none and @to is none { return none }
 
   start = (@from else 0.0).abs()  // -0 would be printed with its sign.
   end: F64 = @to else (start + world.year)
@@ -83,17 +87,34 @@ fn Options.span(self, world: Planet) -> Span? {
   Span { start, end }
 }
 
-fn Options.days_to_show(self, world: Planet, within: Span?) -> List<Occasion> {
-  if within is some(days) {
-    return days.spread(@view_count()).map(day => Occasion { day, decimals: span.decimals })
+// The days to draw. With --find, it also counts the eclipses that were passed over.
+data Plan { days: List<Occasion>, passed_over: Size? = none }
+
+fn Options.plan(self, world: Planet) -> Plan {
+  within = @span(world) else {
+    days = if @days.is_empty() { sky.days_around_year(world, @view_count()) } else { @days }
+    return Plan { days: days.map(day => Occasion { day }) }
   }
 
-  days = if @days.is_empty() { sky.days_around_year(world, @view_count()) } else { @days }
-  days.map(day => Occasion { day })
+  decimals = span.decimals
+  if not @find {
+    return Plan { days: within.spread(@view_count()).map(day => Occasion { day, decimals }) }
+  }
+
+  observer = Observer { world, viewpoint: @viewpoint(world), side: @size }
+  findings = observer.find(timetable.moon_eclipses(world), within, @view_count())
+  Plan {
+    days: findings.shown.map(showing => Occasion {
+      day: showing.day,
+      decimals,
+      found: showing.event,
+    }),
+    passed_over: findings.passed_over,
+  }
 }
 
-// The ways that a run can fail. Each one holds the message for the user.
-type Failure = bad_input(Text) | write_failed(Text)
+// The ways that a run can fail. A text is the message for the user.
+type Failure = none_shown | bad_input(Text) | write_failed(Text)
 
 fn read_planet(file: cli.File) -> Planet {
   source = io.read(file.path()) catch e { fail Failure.bad_input("{e}") }
@@ -138,12 +159,22 @@ fn list_captions(panels: [Panel]) -> Text {
   panels.map(panel => panel.caption.listing()).join("\n")
 }
 
+// All that a run prints.
+fn full_list(panels: [Panel], passed_over: Size?) -> Text {
+  count = passed_over else return list_captions(panels)
+  counts = "Shown: {panels.size}. Passed over: {count}.\n"
+  if panels.is_empty() { counts } else { "{list_captions(panels)}\n{counts}" }
+}
+
+fn print_list(list: Str) {
+  io.write_stdout(list) catch e { fail Failure.write_failed("the list is incomplete: {e}") }
+}
+
 fn run(options: Options) {
   // The panels are of the planet, viewpoint, days and size that were given.
   claim before draw_panels(world, viewpoint, days, side) {
     identical(viewpoint, options.viewpoint(world))
-      and (options.span(world) returns within
-        and identical(days, options.days_to_show(world, within)[..]))
+      and (options.plan(world) returns plan and identical(days, plan.days[..]))
       and side == options.size
       and any read_planet(file) returned given {
         identical(file, options.planet) and identical(world, given)
@@ -183,17 +214,21 @@ fn run(options: Options) {
     )
   }
 
-  days = options.days_to_show(world, options.span(world))
-  check_moons_apart(options.planet, world, days)
+  plan = options.plan(world)
+  if plan.days.is_empty() {
+    print_list(full_list([], plan.passed_over))
+    fail Failure.none_shown
+  }
+
+  check_moons_apart(options.planet, world, plan.days)
 
   viewpoint = options.viewpoint(world)
-  panels = draw_panels(world, viewpoint, days, options.size)
+  panels = draw_panels(world, viewpoint, plan.days, options.size)
   sheet =
     plate.compose(captions.title(world), captions.subtitle(world, viewpoint), panels, options.size)
   io.save(options.out.path(), sheet.ppm()) catch e { fail Failure.write_failed("{e}") }
 
-  listing = list_captions(panels)
-  io.write_stdout(listing) catch e { fail Failure.write_failed("the list is incomplete: {e}") }
+  print_list(full_list(panels, plan.passed_over))
 }
 
 fn report_error(exit_code: u8, message: Str) -> u8 {
@@ -222,6 +257,7 @@ fn main() -> u8 {
   options = cli.read<Options>("seasons") catch e { return cli.report(e) }
   run(options) catch failure {
     return match failure {
+      :none_shown => 1
       :bad_input(message) => report_error(2, message)
       :write_failed(message) => report_error(3, message)
     }

@@ -297,5 +297,128 @@ test "a bad span is refused with the reason" with scenarios {
     (each("--to 0", "--from 5 --to 5", "--from 5 --to 4"), "must end after it starts"),
     (each("--to 1000000.001", "--from 999640.001", "--from 1.7e308"), "past day 1,000,000"),
   )
-  with_tool(() => expect_refusal(draw(options), reason))
+  with_tool(() => expect_refusal(draw(options + each("", " --find")), reason))
+}
+
+test "a search names each eclipse that it shows, and counts those that it passed over"
+    with scenarios {
+  with_tool(() => {
+    expect listing(far, "--find -n 2 --field 1.5") == """
+      1. No seasons
+        Found: Far on the globe, day 0 to 0.0647
+        Day 0.0323: Sun over the equator
+        * Shadow of Far on the globe (834 pixels)
+
+      2. No seasons
+        Found: Far on the globe, day 9.1661 to 9.2954
+        Day 9.2308: Sun over the equator
+        * Shadow of Far on the globe (611 pixels)
+
+      Shown: 2. Passed over: 1.
+
+      """
+  })
+}
+
+test "a search times the rings as one sheet, and gives each eclipse its own view" with scenarios {
+  fields = `"tilt": 98, "flattening": 0.2, "rings": [{"inner": 1.3, "outer": 1.6, "opacity": 0.5}, `
+    + `{"inner": 1.9, "outer": 2.2, "opacity": 0.5}], "moons": [{"name": "Pip", "radius": 0.1, `
+    + `"orbit": 2.7, "period": 2.3, "phase": 332, "inclination": 10, "node": 240}]`
+  with_tool(() => {
+    write_file("p.json", `{"name": "P", "year": 3600, ` + fields + "}")
+    expect run_command("p.json -o p.ppm --find --from 200 --to 202.3").stdout == """
+      1. Northern spring
+        Found: the rings on Pip, day 200 to 200.1526
+        Day 200.0763: Sun over 19.8°N, never sets beyond 70.2°N
+        Rings: lit face
+        * Shadow of the rings on Pip (116 pixels)
+        * Shadow of the globe on the rings (2,313 pixels)
+        * Shadow of the rings on the globe (1,595 pixels)
+
+      2. Northern spring
+        Found: Pip on the rings, day 200.6527 to 201.3019
+        Day 200.9773: Sun over 19.9°N, never sets beyond 70.1°N
+        Rings: lit face
+        * Shadow of Pip on the globe (211 pixels)
+        * Shadow of Pip on the rings (205 pixels)
+        * Shadow of the globe on the rings (2,303 pixels)
+        * Shadow of the rings on the globe (1,601 pixels)
+
+      3. Northern spring
+        Found: Pip on the globe, day 200.8865 to 201.1467
+        Day 201.0166: Sun over 19.9°N, never sets beyond 70.1°N
+        Rings: lit face
+        * Shadow of Pip on the rings (195 pixels)
+        * Shadow of Pip on the globe (157 pixels)
+        * Shadow of the globe on the rings (2,303 pixels)
+        * Shadow of the rings on the globe (1,598 pixels)
+
+      4. Northern spring
+        Found: the rings on Pip, day 201.8028 to 202.3
+        Day 202.0514: Sun over 20°N, never sets beyond 70°N
+        Rings: lit face
+        * Shadow of the globe on Pip (111 pixels)
+        * Shadow of the rings on Pip (52 pixels)
+        * Shadow of the globe on the rings (2,287 pixels)
+        * Shadow of the rings on the globe (1,591 pixels)
+
+      5. Northern spring
+        Found: the globe on Pip, day 202.0368 to 202.296
+        Day 202.1664: Sun over 20°N, never sets beyond 70°N
+        Rings: lit face
+        * Shadow of the globe on Pip (201 pixels)
+        * Shadow of the globe on the rings (2,286 pixels)
+        * Shadow of the rings on the globe (1,590 pixels)
+
+      Shown: 5. Passed over: 0.
+
+      """
+  })
+}
+
+test "a search that shows nothing prints just its counts, and leaves the plate alone"
+    with scenarios {
+  with_tool(() => {
+    write_file("p.json", `{"name": "P", "year": 360, ` + far + "}")
+    expect run_command("p.json -o p.ppm --find --from 1 --to 100 {from_sun}")
+      == CommandResult { exit_code: 1, stdout: "Shown: 0. Passed over: 21.\n" }
+    expect read_file_bytes("p.ppm") is none
+
+    write_file("p.ppm", "old")
+    expect draw("--find") == CommandResult { exit_code: 1, stdout: "Shown: 0. Passed over: 0.\n" }
+    expect read_file("p.ppm") == "old"
+  })
+}
+
+test "a search is refused with --day, or if it asks for too much, whatever it would find"
+    with scenarios {
+  (options, reason) = each(
+    ("-d 1", "--day can't go with --find"),
+    ("-n 1001", "1000"),
+    ("-s 2887", "100,000,000 pixels"),
+  )
+  with_tool(() => expect_refusal(run_command("plain.json -o p.ppm --find {options}"), reason))
+}
+
+test "a found view is the one that --day draws for its printed day, with one more line"
+    with scenarios {
+  world = planet.parse(sample)
+  viewpoint = Viewpoint { azimuth: -20.0, elevation: 10.0, follows_sun: true, field: 2.9 }
+  view = "p.json -o p.ppm -s 32 --azimuth -20 --elevation 10 --follow-sun --field 2.9"
+  with_tool(() => {
+    write_file("p.json", sample)
+    list = run_command("{view} --find -n 1 --from {each(0.0, 333.3, 987654.321)}").stdout
+    (lines, day, found_plate) = (list.lines(), printed_days(list)[0], read_file_bytes("p.ppm"))
+    again = run_command("{view} -d {day}").stdout
+    expect again.lines()[2..] == lines[3..lines.size - 2]
+
+    var panels =
+      draw_panels(world, viewpoint, [Occasion { day: day.to_float() else panic("a day") }], 32)
+    subtitle = captions.subtitle(world, viewpoint)
+    expect read_file_bytes("p.ppm")
+      == plate.compose("Seasons of Thalia", subtitle, panels, 32).ppm()
+
+    panels[0].caption.facts = lines[1..4].map(line => "{line.trim()}")
+    expect found_plate == plate.compose("Seasons of Thalia", subtitle, panels, 32).ppm()
+  })
 }
