@@ -93,7 +93,7 @@ fn describe_sighting(world: Planet, sighting: Sighting) -> Text {
   "Shadow of {name(world, caster)} on {name(world, receiver)} ({size})"
 }
 
-fn name(world: Planet, body: Body) -> Str {
+pub fn name(world: Planet, body: Body) -> Str {
   match body {
     :globe => "the globe"
     :rings => "the rings"

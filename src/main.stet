@@ -6,6 +6,7 @@ import io
 import system
 import ./camera { Viewpoint }
 import ./captions { Caption, Occasion }
+import ./eclipses { Eclipse }
 import ./finder { Observer }
 import ./guides { Guides }
 import ./picture
@@ -13,6 +14,7 @@ import ./planet { Planet }
 import ./plate { Panel }
 import ./scene { Scene }
 import ./sky { Day }
+import ./solids { Body }
 import ./span { Span }
 import ./timetable
 
@@ -28,6 +30,8 @@ data Options {
   from: Day?,  // start the span on this day (default: 0)
   to: Day?,  // end the span on this day (default: a year after its start)
   find: Bool,  // show the first N eclipses of or by moons that can be seen in the span
+  of: Text?,  // find only this body's shadow: a moon, "the globe" or "the rings"
+  on: Text?,  // find only shadows on this body
   size: picture.Side = 480,  // the width of each view
   azimuth: planet.Angle = 40.0,  // stand this far along the Sun's path from its place on day 0
   elevation: planet.Latitude = 35.0,  // stand this far above the planet's orbit
@@ -37,7 +41,8 @@ data Options {
 }
   where views is none or days.is_empty(), "give --views or --day, but not both",
     days.is_empty() or (not find and from is none and to is none),
-    "--day can't go with --find, --from or --to"
+    "--day can't go with --find, --from or --to",
+    find or (of is none and on is none), "--of and --on need --find"
 
 Options is cli.Cli {
   planet as "PLANET"
@@ -46,6 +51,8 @@ Options is cli.Cli {
   days as "-d --day DAY"
   from as "--from DAY"
   to as "--to DAY"
+  of as "--of NAME"
+  on as "--on NAME"
   size as "-s --size PIXELS"
   azimuth as "--azimuth DEGREES"
   elevation as "--elevation DEGREES"
@@ -87,6 +94,31 @@ fn Options.span(self, world: Planet) -> Span? {
   Span { start, end }
 }
 
+// Returns none if no name was given.
+fn body_named(world: Planet, given: Text?) -> Body? {
+  name = try given
+  timetable.bodies(world).first_where(body => captions.name(world, body) == name)
+    else fail Failure.bad_input("the planet has nothing that's named \"{name}\"")
+}
+
+// The eclipses that --of and --on keep.
+fn Options.sought(self, world: Planet) -> List<Eclipse> {
+  (of, on) = (body_named(world, @of), body_named(world, @on))
+  if of is some(caster) and on is some(receiver) {
+    if caster == receiver {
+      fail Failure.bad_input("--of and --on can't name the same body")
+    }
+
+    if not (Eclipse { caster, receiver }).involves_moon() {
+      fail Failure.bad_input("--find looks only for eclipses that involve a moon")
+    }
+  }
+
+  timetable.moon_eclipses(world).filter(eclipse => {
+    (of is none or of == eclipse.caster) and (on is none or on == eclipse.receiver)
+  })
+}
+
 // The days to draw. With --find, it also counts the eclipses that were passed over.
 data Plan { days: List<Occasion>, passed_over: Size? = none }
 
@@ -102,7 +134,7 @@ fn Options.plan(self, world: Planet) -> Plan {
   }
 
   observer = Observer { world, viewpoint: @viewpoint(world), side: @size }
-  findings = observer.find(timetable.moon_eclipses(world), within, @view_count())
+  findings = observer.find(@sought(world), within, @view_count())
   Plan {
     days: findings.shown.map(showing => Occasion {
       day: showing.day,

@@ -422,3 +422,98 @@ test "a found view is the one that --day draws for its printed day, with one mor
     expect found_plate == plate.compose("Seasons of Thalia", subtitle, panels, 32).ppm()
   })
 }
+
+test "Titania's shadow is found on Uranus, 14,000 days into the span" with scenarios {
+  uranus = """
+    \{"name": "Uranus", "tilt": 97.77, "year": 30687, "flattening": 0.0229,
+    "rings": [\{"inner": 2.0, "outer": 2.0023, "opacity": 0.8}],
+    "moons": [\{"name": "Ariel", "radius": 0.0227, "orbit": 7.47, "period": 2.52, "phase": 70},
+    \{"name": "Titania", "radius": 0.0309, "orbit": 17.07, "period": 8.706, "phase": 200}]}
+    """
+  options = `--find --of Titania --on "the globe" --from 1000 -n 2 --follow-sun`
+  with_tool(() => {
+    write_file("p.json", uranus)
+    expect run_command("p.json -o p.ppm {options}").stdout == """
+      1. Northern summer
+        Found: Titania on the globe, day 15060.8869 to 15060.9275
+        Day 15060.9072: Sun over 3.3°N, never sets beyond 86.7°N
+        Rings: unlit face
+        * Shadow of Titania on the globe (140 pixels)
+        * Shadow of the rings on the globe (245 pixels)
+        * Shadow of the globe on the rings (240 pixels)
+
+      2. Northern summer
+        Found: Titania on the globe, day 15069.5844 to 15069.6414
+        Day 15069.6129: Sun over 3.2°N, never sets beyond 86.8°N
+        Rings: unlit face
+        * Shadow of Titania on the globe (182 pixels)
+        * Shadow of the rings on the globe (246 pixels)
+        * Shadow of the globe on the rings (230 pixels)
+
+      Shown: 2. Passed over: 0.
+
+      """
+  })
+}
+
+test "one moon's shadow is found on another" with scenarios {
+  moons = `"moons": [{"name": "Ada", "radius": 0.2, "orbit": 2, "period": 2, "phase": 100}, `
+    + `{"name": "Bo", "radius": 0.15, "orbit": 2.9, "period": 3.5, "phase": 20}]`
+  with_tool(() => {
+    expect listing(`"tilt": 0, ` + moons, "--find --of Bo --on Ada --to 30 -n 2") == """
+      1. No seasons
+        Found: Bo on Ada, day 0.0945 to 0.1839
+        Day 0.1392: Sun over the equator
+        * Shadow of Bo on Ada (255 pixels)
+
+      2. No seasons
+        Found: Bo on Ada, day 2.8465 to 3.0013
+        Day 2.9239: Sun over the equator
+        * Shadow of Bo on Ada (345 pixels)
+
+      Shown: 2. Passed over: 0.
+
+      """
+  })
+}
+
+test "a shadow that's out of sight midway is shown at a later moment" with scenarios {
+  options = `--find --on "the globe" --from 5 --to 12 --azimuth 130 --elevation 0`
+  with_tool(() => {
+    expect listing(far, options) == """
+      1. No seasons
+        Found: Far on the globe, day 9.1661 to 9.2954
+        Day 9.2566: Sun over the equator
+        * Shadow of Far on the globe (22 pixels)
+
+      Shown: 1. Passed over: 0.
+
+      """
+  })
+}
+
+test "--of keeps one caster, and --on one receiver" with scenarios {
+  (option, count) = each(("--of Far", 10), ("--on Far", 11), (`--of "the globe"`, 11))
+  with_tool(() => {
+    write_file("plain.json", `{"name": "P", "year": 360, ` + far + "}")
+    expect draw("--find --from 1 --to 100 {from_sun} {option}").stdout
+      == "Shown: 0. Passed over: {count}.\n"
+  })
+}
+
+test "a bad choice of bodies is refused with the reason" with scenarios {
+  (options, reason) = each(
+    (each("p.json --of Iris", "p.json --on Iris --to 5", "p.json --on Iris -d 1"), "need --find"),
+    (each("p.json --find --of Puck", "p.json --find --of Iris --on Puck"), `named "Puck"`),
+    ("p.json --find --of iris", `named "iris"`),
+    (`plain.json --find --on "the rings"`, `named "the rings"`),
+    ("p.json --find --of Iris --on Iris", "the same body"),
+    (`p.json --find --of "the globe" --on "the globe"`, "the same body"),
+    (`p.json --find --of "the globe" --on "the rings"`, "involve a moon"),
+    (`p.json --find --of "the rings" --on "the globe"`, "involve a moon"),
+  )
+  with_tool(() => {
+    write_file("p.json", sample)
+    expect_refusal(run_command("{options} -o p.ppm"), reason)
+  })
+}
