@@ -31,6 +31,9 @@ pub fn Caption.new(
   // It says that there's no eclipse just when there's none.
   claim result.facts.has("No eclipse is visible") == sightings.is_empty()
 
+  // An eclipse that the view was chosen for is named right under the title.
+  claim if occasion.found is some(event) { result.facts[0] == describe_event(world, event) }
+
   var facts = List<Text>()
   if occasion.found is some(event) { facts.push(describe_event(world, event)) }
   facts.push(sunlight(world, occasion))

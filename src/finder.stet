@@ -25,9 +25,18 @@ pub data Showing { event: Event, day: Day }
 
 pub data Findings { shown: List<Showing> = [], passed_over: Size = 0 }
 
+// The view has the eclipse that it's named for, and no moons that overlap.
+spec fn Observer.confirms(self, showing: Showing) -> Bool {
+  picture.shows(Scene(@world, @viewpoint, showing.day), @side, showing.event.eclipse)
+    and sky.overlapping_moons(@world.moons, showing.day) is none
+}
+
 // Takes the span's eclipses in order, until `wanted` of them have been shown.
 pub fn Observer.find(self, sought: [Eclipse], days: Span, wanted: Size) -> Findings {
   require wanted > 0
+
+  claim result.shown.size <= wanted
+  claim every showing in result.shown { @confirms(showing) }
 
   var findings = Findings {}, table = Timetable(@world, sought, days), limit = days.start
   while limit <= days.end + 1.0 {  // A start can round to just past the span's end.
@@ -43,6 +52,12 @@ pub fn Observer.find(self, sought: [Eclipse], days: Span, wanted: Size) -> Findi
 }
 
 fn Observer.look_for(self, events: [Event], wanted: Size, edit findings: Findings) {
+  proved require findings.shown.size <= wanted
+  proved require every showing in findings.shown { @confirms(showing) }
+
+  claim findings.shown.size <= wanted
+  claim every showing in findings.shown { @confirms(showing) }
+
   moments = parallel.map(events, event => @first_moment(event))
   for index, event in events {
     if findings.shown.size == wanted { return }
@@ -57,15 +72,26 @@ fn Observer.look_for(self, events: [Event], wanted: Size, edit findings: Finding
 
 // The first of an event's five moments whose view shows it.
 fn Observer.first_moment(self, event: Event) -> Day? {
+  claim if result is some(day) { @confirms(Showing { event, day }) }
+  claim identical(
+    result,
+    @try_moment(event, 5)
+      else @try_moment(event, 3)
+      else @try_moment(event, 7)
+      else @try_moment(event, 1)
+      else @try_moment(event, 9),
+  )
+
   for tenths in tenths_to_try {
-    day = event.days.moment(tenths, 10)
-    if @sees(event.eclipse, day) { return day }
+    if @try_moment(event, tenths) is some(day) { return day }
   }
 
   none
 }
 
-fn Observer.sees(self, eclipse: Eclipse, day: Day) -> Bool {
-  spotting.is_listed(Scene(@world, @viewpoint, day), @side, eclipse)
-    and sky.overlapping_moons(@world.moons, day) is none
+// The day that's so many tenths of the way through an event, if it serves.
+fn Observer.try_moment(self, event: Event, tenths: Size) -> Day? {
+  day = event.days.moment(tenths, 10)
+  if not spotting.is_listed(Scene(@world, @viewpoint, day), @side, event.eclipse) { return none }
+  if sky.overlapping_moons(@world.moons, day) is none { day } else { none }
 }

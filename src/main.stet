@@ -123,6 +123,17 @@ fn Options.sought(self, world: Planet) -> List<Eclipse> {
 data Plan { days: List<Occasion>, passed_over: Size? = none }
 
 fn Options.plan(self, world: Planet) -> Plan {
+  // A view is named for an eclipse only if its own picture has that shadow.
+  claim if succeeds {
+    every occasion in result.days {
+      if occasion.found is some(event) {
+        picture.shows(Scene(world, @viewpoint(world), occasion.day), @size, event.eclipse)
+      }
+    }
+  }
+
+  claim if succeeds { (result.passed_over is not none) == @find }
+
   within = @span(world) else {
     days = if @days.is_empty() { sky.days_around_year(world, @view_count()) } else { @days }
     return Plan { days: days.map(day => Occasion { day }) }
@@ -193,6 +204,12 @@ fn list_captions(panels: [Panel]) -> Text {
 
 // All that a run prints.
 fn full_list(panels: [Panel], passed_over: Size?) -> Text {
+  claim if passed_over is none { result == list_captions(panels) }
+  claim if passed_over is some(count) and not panels.is_empty() {
+    result.bytes
+      == list_captions(panels).bytes + "\nShown: {panels.size}. Passed over: {count}.\n".bytes
+  }
+
   count = passed_over else return list_captions(panels)
   counts = "Shown: {panels.size}. Passed over: {count}.\n"
   if panels.is_empty() { counts } else { "{list_captions(panels)}\n{counts}" }
@@ -223,12 +240,13 @@ fn run(options: Options) {
   }
 
   claim if succeeds {
-    io.save returned _
-      and draw_panels.calls.size == 1
-      and any draw_panels returned panels { io.printed() == list_captions(panels).bytes }
+    io.save returned _ and draw_panels.calls.size == 1 and any draw_panels returned panels {
+      any Options.plan returned plan { io.printed() == full_list(panels, plan.passed_over).bytes }
+    }
   }
 
-  // A run that's refused saves nothing.
+  // A run that's refused saves nothing, and nor does one that has nothing to show.
+  claim if fails Failure.none_shown { io.save never called }
   claim if fails Failure.bad_input(_) { io.save never called }
 
   world = read_planet(options.planet)

@@ -26,6 +26,11 @@ pub fn render(view: Scene, side: Side) -> Picture {
   // The eclipses are counted on the very pixels that are shown.
   claim result.pixels == expose_all(view, side).map(spot => spot.pixel)
   claim result.sightings == eclipses.sightings(expose_all(view, side))
+  claim every eclipse: Eclipse {
+    if shows(view, side, eclipse) {
+      result.sightings.any(sighting => sighting.eclipse == eclipse)
+    }
+  }
 
   spots = expose_all(view, side)
   Picture {
@@ -36,10 +41,21 @@ pub fn render(view: Scene, side: Side) -> Picture {
   }
 }
 
+// Whether some pixel of the view's picture counts toward the eclipse.
+pub spec fn shows(view: Scene, side: Side, eclipse: Eclipse) -> Bool {
+  any at in 0..side * side {
+    sampling.expose(view, side, at % side, at / side).eclipses.has(eclipse)
+  }
+}
+
 // Traces just one pixel, and says whether it counts toward an eclipse.
 pub fn counts_toward(view: Scene, side: Side, column: Size, row: Size, eclipse: Eclipse) -> Bool {
   require column < side, row < side
 
+  claim if result { shows(view, side, eclipse) }
+
+  spec at = row * side + column
+  prove at < side * side and at % side == column and at / side == row
   sampling.expose(view, side, column, row).eclipses.has(eclipse)
 }
 

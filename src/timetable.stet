@@ -59,6 +59,10 @@ type Watch { world: read Planet, eclipse: Eclipse, day: Day, end: Day }
 fn Watch.outlook(self, day: Day) -> Outlook { alignment.outlook(@world, @eclipse, day) }
 
 fn Watch.next_before(edit self, limit: Day) -> Event? {
+  // An event is in the days that this call went over, so it can't be taken again.
+  claim @day >= old @day
+  claim if result is some(event) { old @day <= event.days.start < event.days.end <= @day }
+
   var now = @outlook(@day)
   while @day < @end and is_printed_before(@day, limit) {
     if not now.is_eclipsed {
@@ -83,6 +87,10 @@ fn is_printed_before(day: Day, limit: Day) -> Bool {
 
 // Takes a step, but stops where an eclipse starts or ends. Returns the outlook from there.
 fn Watch.step(edit self, now: Outlook) -> Outlook {
+  require @day < @end
+
+  claim old @day <= @day <= @end
+
   min_step = if now.is_eclipsed { min_step_during } else { min_step_between }
   var unchanged = @day
   @day = min(@day + now.steady_days.max_ignoring_nan(min_step), @end)
@@ -90,6 +98,8 @@ fn Watch.step(edit self, now: Outlook) -> Outlook {
   if next.is_eclipsed == now.is_eclipsed { return next }
 
   loop {
+    invariant old @day <= unchanged <= @day <= @end
+
     middle = (unchanged + @day) / 2.0
     if not unchanged < middle < @day { return @outlook(@day) }
 
