@@ -1,6 +1,9 @@
 import random
+import ./eclipses { Sighting }
 import ./model { Model, random_viewpoint, wandering_planet }
+import ./picture
 import ./planet { Ring }
+import ./scene { Scene }
 import ./solids { Body }
 
 fn pairs_with(other: Body) -> List<Eclipse> {
@@ -77,4 +80,20 @@ test "a moonlet in the rings shades them and is shaded for good, unless the plan
       expect outlook(world, eclipse, day) == Outlook { is_eclipsed, steady_days: F64.infinity() }
     }
   }
+}
+
+test "the timing never misses a moon's eclipse that a picture shows" {
+  var rng = random.new(26), seen_count = 0
+  for _ in 0..200 {
+    (world, day) = (wandering_planet(edit rng), 100.0 * rng.float())
+    view = Scene(world, random_viewpoint(edit rng, field: 4.0), day)
+    for Sighting { eclipse, .. } in picture.render(view, 16).sightings {
+      if not eclipse.involves_moon() { continue }
+
+      expect outlook(world, eclipse, day).is_eclipsed
+      seen_count += 1
+    }
+  }
+
+  expect seen_count > 50
 }

@@ -1,0 +1,35 @@
+#!/usr/bin/env python3
+"""Runs the built program's --find on both samples, at full size and over their whole years."""
+import os
+import re
+import subprocess
+
+
+def run(sample, *options):
+    """Returns the exit code and the printed list. No search may take over a minute."""
+    planet = os.path.join(os.path.dirname(__file__), "..", "planets", sample)
+    command = [os.environ["PROGRAM"], planet, "-o", "plate.ppm", *options]
+    result = subprocess.run(command, capture_output=True, text=True, timeout=60)
+    return result.returncode, result.stdout
+
+
+def views(listing):
+    """Leaves out what --day prints differently."""
+    return re.sub(r"  Found: .*\n|Day [\d.]+|\nShown: .*\n", "", listing)
+
+
+for sample, eclipse_count in [("saturn.json", 827), ("sideways.json", 6966)]:
+    # Nothing can be seen in the middle of the night side, so the whole year is passed over.
+    night = ["--follow-sun", "--azimuth", "180", "--elevation", "0", "--field", "0.5"]
+    assert run(sample, "--find", *night) == (1, f"Shown: 0. Passed over: {eclipse_count}.\n")
+
+    # Each of a dozen views lists the eclipse that it's named for.
+    code, listing = run(sample, "--find")
+    *captions, counts = listing.split("\n\n")
+    assert code == 0 and len(captions) == 12 and counts.startswith("Shown: 12. "), listing
+    for caption in captions:
+        assert f"* Shadow of {re.search('Found: (.+), day', caption)[1]} (" in caption, caption
+
+    # Their printed days give the same shadows again, to the pixel.
+    days = [f"--day={day}" for day in re.findall(r"Day ([\d.]+):", listing)]
+    assert views(run(sample, *days)[1]) == views(listing)
