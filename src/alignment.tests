@@ -33,11 +33,11 @@ test "an eclipse starts and ends where the model has the shadow just touch" {
   var rng = random.new(22), contact_count = 0
   while contact_count < 100 {
     world = wandering_planet(edit rng)
-    var inside = 100.0 * rng.float(), outside = inside + 0.5
+    var inside = 1.0 + 100.0 * rng.float(), outside = inside + [-0.5, 0.5][rng.below(2)]
     if not outlook(world, eclipse, inside).is_eclipsed { continue }
     if outlook(world, eclipse, outside).is_eclipsed { continue }
 
-    while outside - inside > 1e-6 {
+    while (outside - inside).abs() > 1e-6 {
       middle = (inside + outside) / 2.0
       if outlook(world, eclipse, middle).is_eclipsed { inside = middle } else { outside = middle }
     }
