@@ -22,7 +22,32 @@ The last one prints:
       * Shadow of the rings on the globe (8,405 pixels)
       * Shadow of the globe on the rings (8,305 pixels)
 
-`--help` lists the options. With `--azimuth 0 --elevation 0`, any planet's rings are exactly edge-on. The exit code is 2 for a bad planet or option, and 3 if the plate or the list couldn't be written.
+`--help` lists the options. With `--azimuth 0 --elevation 0`, any planet's rings are exactly edge-on. The exit code is 1 if `--find` has nothing to show, 2 for a bad planet or option, and 3 if the plate or the list couldn't be written.
+
+The default view takes in all of the rings, and draws no dot for a globe that's too small to show. The globe can round to black if the rings reach more than about 25 radii for each pixel of `--size`, which is 12,000 radii by default, or if it's flattened to less than a thirteenth of a pixel. An edge-on view is then empty. `--field` gives a closer view.
+
+## Finding the moons' eclipses
+The views are spread evenly over a span, from `--from DAY` (default 0) to `--to DAY` (default a year later, and at most 1,000,000). With `--find`, the command chooses days in the span that show eclipses of or by moons. `--of` keeps one caster and `--on` one receiver, named exactly as in the captions.
+
+    tmp/seasons planets/sideways.json -o found.ppm --find --of Ember --on "the globe" --from 200 -n 1
+
+That prints:
+
+    1. Northern spring
+      Found: Ember on the globe, day 201.0193 to 201.2515
+      Day 201.1354: Sun over 19.9°N, never sets beyond 70.1°N
+      Rings: lit face
+      * Shadow of Ember on the globe (297 pixels)
+      * Shadow of the globe on the rings (3,708 pixels)
+      * Shadow of the rings on the globe (2,195 pixels)
+
+    Shown: 1. Passed over: 0.
+
+- An eclipse lasts while some line of sunlight passes through the caster and then the receiver, counting the rings as one sheet. It's cut at the span's ends, and ignored if it's then shorter than 0.001 day.
+- Eclipses are taken in order of printed start, then caster, then receiver, until `--views` of them are shown. Each is tried 5, 3, 7, 1 and 9 tenths of the way through, and is shown at the first moment when your view lists it and no moons overlap. If there's none, it's passed over. If no eclipse is shown, no plate is written.
+- With `--find`, `--from` or `--to`, each view is of exactly the day that's printed, to four decimals. So `--day` draws it again.
+
+On four cores, a dozen on either sample take about a second. Passing over a sample's whole year takes a second too, or up to 20 with a very large `--size` or `--field`. It's slowest when the rings are within a millionth of a degree of edge-on, but not exactly so: 6 seconds at the default size, 24 at 1080 and two minutes at 2886.
 
 ## Describing a planet
 A planet is a JSON file, like those in planets/. Lengths are in the planet's equatorial radii, angles in degrees and times in days. Day 0 is the northern spring equinox. Colors are written as in CSS. The fields in **bold** are required.
@@ -35,7 +60,7 @@ A planet is a JSON file, like those in planets/. Lengths are in the planet's equ
 | `color` | Its clouds, where there's no band |
 | `bands` | Each has latitudes **`from`** and **`to`**, and a **`color`**. A later one covers an earlier one |
 | `rings` | Each has an **`inner`** and an **`outer`** radius, an **`opacity`** from 0 to 1 as seen face-on, and a `color`. They can't overlap |
-| `moons` | Each has a **`name`**, a **`radius`**, the radius of its **`orbit`**, a **`period`** and a `color`. Its orbit may have an `inclination` to the equator, and a `node`, where it crosses going north, counted from the Sun's direction on day 0. `phase` is how far past the node it is on day 0. Two moons can't overlap on a day that's shown |
+| `moons` | Each has a **`name`**, a **`radius`**, the radius of its **`orbit`**, a **`period`** and a `color`. Its orbit may have an `inclination` to the equator, and a `node`, where it crosses going north, counted from the Sun's direction on day 0. `phase` is how far past the node it is on day 0. Two moons can't overlap on a day that's shown, though they may on others, and may pass through rings. None can be named "the globe" or "the rings" |
 
 ## How sure it is
 The proofs are about runs that finish, and they don't reach the geometry or the amounts of light. Those are tested against a separate model, in src/model.tests, on drawn planets, days and viewpoints. It shares only the patterns of the clouds and the ringlets with the program.
@@ -46,9 +71,16 @@ The proofs are about runs that finish, and they don't reach the geometry or the 
 
 **The list of eclipses**
 - Proved: a pixel counts toward an eclipse if giving back the light that's recorded for that shadow would change its color. It counts toward no other, except just one of several that only show together. A pixel that counts toward none would look the same with all of that light given back. A view's eclipses are just those with at least one such pixel in its picture, each once and with the right count.
-- Proved: a view's caption has one line for each of its eclipses and for no other, and says "No eclipse is visible" just when there's none. A run that succeeds prints those captions in order, and nothing else. The plate is made from the same views, which are of the planet that was read, at the size that was given. The step that sets a caption for the plate leaves out no entry.
+- Proved: a view's caption has one line for each of its eclipses and for no other, and says "No eclipse is visible" just when there's none. A run that succeeds prints those captions in order, then the counts if it had `--find`, and nothing else. The plate is made from the same views, which are of the planet that was read, at the size that was given. The step that sets a caption for the plate leaves out no entry.
 - Only tested: the wording of a line, turning light into a color, and working out the days and the viewpoint from the options. So is laying out the plate: long lines lose no letters, each view has its own caption, labels and map, and those cover nothing in it.
 - Only tested: a pixel counts toward an eclipse only if the model sees that shadow within a sixth of a pixel of it. On the planets that are tried, it does count if the model's shadow covers a seventh of it and darkens it by two levels, though a sliver that size can be missed on others. A moon that's out of the view changes no pixel that doesn't count toward its eclipse.
+
+**Finding eclipses**
+- Proved: a view is named for an eclipse only if a pixel of its own picture counts toward that eclipse, so that it's listed there too. The name goes right under the title. A search shows no more than it was asked for, and uses no day on which it finds that moons overlap.
+- Proved: the step that chooses an eclipse's moment tries the five in order, and takes the first that passes its check. That check traces only the pixels where the shadow could be. It's only tested that it misses nothing that the whole picture lists, and that the count of those passed over is right.
+- Proved: the step that finds one pair's next eclipse never goes back, and takes it only from the days that it has just gone over.
+- Only tested: that no eclipse is missed, split or taken twice, their order, and `--of` and `--on`. Starts and ends are checked against the model to a millionth of a day, and the search against one in even steps. That includes tiny moons, grazing shadows, and moons that pass through the rings or each other. A break of less than a millionth of a day in an eclipse may go unnoticed.
+- Only tested: that a printed day reads back as the day that was drawn, so that `--day` gives the same view and shadows.
 
 **Shadows**
 - Proved: when the Sun is straight behind the viewer, tracing a line of sight records no shadow cast by the globe or by a moon.
@@ -65,5 +97,5 @@ The proofs are about runs that finish, and they don't reach the geometry or the 
 
 **Your planet and your files**
 - Checked at run time: the planet and the options, as they're read. It's proved that those checks let through no ring or moon that's inside the globe, and no rings that overlap. The other limits, that moons which overlap in a view are refused, the reasons that are given, and that a good planet is accepted are only tested.
-- Proved: a run changes no file except by one save of `--out`, after finding that it isn't the planet's file. A run that's refused saves nothing, and one that succeeds has saved its plate.
+- Proved: a run changes no file except by one save of `--out`, after finding that it isn't the planet's file. A run that's refused or has nothing to show saves nothing, and one that succeeds has saved its plate.
 - Only tested: that a crash, a power cut or a failing disk during that save leaves the old plate or the new one.
