@@ -4,7 +4,6 @@
 // some pixels and miss it at the next. So near an edge, each sample stands for a row or a column of
 // its pixel, whichever crosses the edge more squarely. That line is cut at every edge, and each
 // piece gets a ray of its own, which counts by the piece's length.
-import arrays
 import math { pi }
 import shading { Rgb }
 import vectors { Vec2, vec3 }
@@ -132,10 +131,10 @@ fn place(view: Scene, width: F64, across: F64, down: F64) -> Vector {
 
 // Four corners that surround every ray of a square of pixels. It's `count` pixels wide, and starts
 // at this column and row.
-pub fn bounds(view: Scene, side: Int, column: Int, row: Int, count: Int) -> [Vector; 4] {
+pub fn bounds(view: Scene, side: Int, column: Int, row: Int, count: Int) -> List<Vector> {
   width = 2.0 * view.field / F64(side)
   (low, high) = (0.5 - reach, F64(count) - 0.5 + reach)
-  arrays.map([(low, low), (low, high), (high, low), (high, high)], ((across, down)) => {
+  [(low, low), (low, high), (high, low), (high, high)].map(((across, down)) => {
     place(view, width, F64(column) + across, F64(row) + down)
   })
 }
