@@ -1,8 +1,7 @@
 # Notes
 
 ## Open questions about the spec
-- Should `--find` count eclipses of or by the rings on a planet with a tilt of 0 or 180? The Sun is in their plane all year, where they get no light and cast no shadow, so it finds none. The alternative is to count a line of sunlight that runs along them, and pass over every such eclipse.
-- Should a ring with an opacity of 0 be part of the sheet that `--find` times? It is, since it has edges. The alternative is to leave it out, as the picture does.
+None.
 
 ## Rules that must always hold
 1. The axis points the same way in space all year.
@@ -14,7 +13,9 @@
 7. An unshadowed ring never shows a gap or a clump that I didn't give it.
 8. No eclipse that's sought in the span is missed or taken twice before the search stops, however small the moon or grazing the shadow.
 9. A found eclipse is named only when its shadow falls on a visible pixel of its own view, and is passed over only when none of its five moments shows it.
-10. Giving a found view's printed day to `--day`, with the same viewpoint, size and field, draws the same view and lists the same shadows.
+10. Giving a found view's printed day to `--day`, with the same viewpoint, size, field and choice of `--dome`, draws the same view and lists the same shadows.
+11. In a dome picture, every pixel whose center is more than half the size from the picture's center is pure black.
+12. Every other pixel of a dome picture is exactly as in the same day's view on a plate, apart from the plate's lettering.
 
 ## Other rules that a user would notice
 - Every shadow that one body casts on another is an eclipse, including the globe's on the rings and the rings' on the globe. Those that involve a moon are listed first.
@@ -30,6 +31,9 @@
 - Where shadows overlap, the light is put down to the globe first, then the rings, and then the largest moon. A moon's shadow that's wholly inside the globe's, an opaque ring's or a larger moon's is neither drawn nor listed. But one that all but touches the edge of the ring's shadow may darken a pixel there a little, and then it's listed.
 - Two moons can't overlap on a day that's shown. They may collide on other days, and a moon may pass through a ring. For `--find`, two bodies that overlap each eclipse the other.
 - An equinox doesn't split an eclipse of or by the rings in two. Any other break in an eclipse does, though one of less than a millionth of a day may go unnoticed.
+- At a tilt of 0 or 180, `--find` counts no eclipses of or by the rings, not even as passed over. A ring of opacity 0 is part of the sheet that it times.
+- A dome picture's corners can't be seen, so rules 2 and 9 apply to its circle alone. Its caption counts only the pixels in the circle, and leaves out a shadow that's wholly outside it. So `--find` may choose a later moment than it would for a plate, or pass the eclipse over.
+- With `--dome`, asking for several views is refused in words that name `--dome`, even if it's more than 1,000 or the options clash in another way too. `--views 1` still can't go with `--day`.
 - No moon can be named exactly "the globe" or "the rings". `--of` and `--on` match names exactly too, so "The Globe" is a moon.
 - The north pole is the one that the tilt is measured to, even past 90°. A moon with an inclination over 90° goes round backward.
 - By default, a view takes in the rings and the moons that orbit within 2 radii of their edge. A moon that's out of the view still casts shadows in it.
@@ -38,5 +42,5 @@
 - A caption rounds its latitudes to a tenth. Without `--find`, `--from` or `--to` it rounds its day to a hundredth, and the view and the season's name use the exact day.
 - With any of those, each view is of a day that's been rounded to four decimals, even without `--find`. So views that are spread less than 0.0001 day apart can repeat a day, or round up to the span's end.
 - The plate's font has only ASCII and the degree sign. It leaves accents off, and draws a box for anything else. The printed list has names in full.
-- The plate is a PPM whatever it's called, and replaces any file of that name but the planet's own.
+- The plate, or the dome picture, is a PPM whatever it's called, and replaces any file of that name but the planet's own.
 - There are at most 1,000 views, and 100 million pixels in all of them. That takes a minute or two on four cores, and about 1.5 GB. Hundreds of rings, or of moons, take several times as long.
