@@ -27,7 +27,7 @@ pub data Findings { shown: List<Showing> = [], passed_over: Size = 0 }
 
 // The view has the eclipse that it's named for, and no moons that overlap.
 spec fn Observer.confirms(self, showing: Showing) -> Bool {
-  picture.shows(Scene(@world, @viewpoint, showing.day), @side, showing.event.eclipse)
+  picture.shows(Scene(@world, @viewpoint, showing.day), @side, :square, showing.event.eclipse)
     and sky.overlapping_moons(@world.moons, showing.day) is none
 }
 

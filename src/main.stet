@@ -127,7 +127,7 @@ fn Options.plan(self, world: Planet) -> Plan {
   claim if succeeds {
     every occasion in result.days {
       if occasion.found is some(event) {
-        picture.shows(Scene(world, @viewpoint(world), occasion.day), @size, event.eclipse)
+        picture.shows(Scene(world, @viewpoint(world), occasion.day), @size, :square, event.eclipse)
       }
     }
   }

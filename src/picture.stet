@@ -7,6 +7,15 @@ import ./scene { Scene }
 
 pub type Side = Int where 16 <= it <= 4096
 
+// The part of a view that's shown. A round one touches all four sides, and has black corners.
+pub type Shape = square | round
+
+pub fn Shape.keeps(self, side: Side, column: Int, row: Int) -> Bool {
+  // These are in half pixels, from the picture's center to the pixel's.
+  (across, down) = (2 * column + 1 - side, 2 * row + 1 - side)
+  self == :square or across * across + down * down <= side * side
+}
+
 pub type Picture {
   pub readonly side: Side,
   pub readonly pixels: List<Pixel>,  // row by row, from the top
@@ -14,25 +23,32 @@ pub type Picture {
   is_blank: List<Bool>,  // for each pixel
 }
 
-// Every pixel of a view, with the eclipses that darken it.
-fn expose_all(view: Scene, side: Side) -> List<Spot> {
-  claim result.size == side * side
-  claim every at, spot in result { spot == sampling.expose(view, side, at % side, at / side) }
+// A pixel that's cut off can't be seen, so it counts toward no eclipse.
+fn expose(view: Scene, side: Side, shape: Shape, column: Int, row: Int) -> Spot {
+  if not shape.keeps(side, column, row) { return Spot { pixel: canvas.black, eclipses: [] } }
 
-  parallel.filled_by(side * side, at => sampling.expose(view, side, at % side, at / side))
+  sampling.expose(view, side, column, row)
 }
 
-pub fn render(view: Scene, side: Side) -> Picture {
+// Every pixel of a view, with the eclipses that darken it.
+fn expose_all(view: Scene, side: Side, shape: Shape) -> List<Spot> {
+  claim result.size == side * side
+  claim every at, spot in result { spot == expose(view, side, shape, at % side, at / side) }
+
+  parallel.filled_by(side * side, at => expose(view, side, shape, at % side, at / side))
+}
+
+pub fn render(view: Scene, side: Side, shape: Shape = :square) -> Picture {
   // The eclipses are counted on the very pixels that are shown.
-  claim result.pixels == expose_all(view, side).map(spot => spot.pixel)
-  claim result.sightings == eclipses.sightings(expose_all(view, side))
+  claim result.pixels == expose_all(view, side, shape).map(spot => spot.pixel)
+  claim result.sightings == eclipses.sightings(expose_all(view, side, shape))
   claim every eclipse: Eclipse {
-    if shows(view, side, eclipse) {
+    if shows(view, side, shape, eclipse) {
       result.sightings.any(sighting => sighting.eclipse == eclipse)
     }
   }
 
-  spots = expose_all(view, side)
+  spots = expose_all(view, side, shape)
   Picture {
     side,
     pixels: spots.map(spot => spot.pixel),
@@ -42,9 +58,9 @@ pub fn render(view: Scene, side: Side) -> Picture {
 }
 
 // Whether some pixel of the view's picture counts toward the eclipse.
-pub spec fn shows(view: Scene, side: Side, eclipse: Eclipse) -> Bool {
+pub spec fn shows(view: Scene, side: Side, shape: Shape, eclipse: Eclipse) -> Bool {
   any at in 0..side * side {
-    sampling.expose(view, side, at % side, at / side).eclipses.has(eclipse)
+    expose(view, side, shape, at % side, at / side).eclipses.has(eclipse)
   }
 }
 
@@ -52,7 +68,7 @@ pub spec fn shows(view: Scene, side: Side, eclipse: Eclipse) -> Bool {
 pub fn counts_toward(view: Scene, side: Side, column: Size, row: Size, eclipse: Eclipse) -> Bool {
   require column < side, row < side
 
-  claim if result { shows(view, side, eclipse) }
+  claim if result { shows(view, side, :square, eclipse) }
 
   spec at = row * side + column
   prove at < side * side and at % side == column and at / side == row

@@ -574,7 +574,7 @@ test "among the rings' shadows, a far moon only darkens pixels, and only those t
     day = 40.0 + 20.0 * rng.float()
     bare = render(Scene(world, viewpoint, day), 16)
     view = Scene(Planet { ..world, moons: [far] }, viewpoint, day)
-    for at, spot in expose_all(view, 16) {
+    for at, spot in expose_all(view, 16, :square) {
       if spot.eclipses.any(eclipse => eclipse.caster == :moon(0)) {
         expect spot.pixel.is_no_brighter_than(bare.pixels[at])
         if spot.eclipses.any(eclipse => eclipse.caster == :rings) { shared_count += 1 }
@@ -626,7 +626,7 @@ test "however narrow a moon's shadow is, it takes from each pixel what the model
     (azimuth, elevation) = (360.0 * rng.float(), 50.0 + 40.0 * rng.float())
     viewpoint = Viewpoint { azimuth, elevation, field: 3.0 }
     (plain, view) = (Model(world, viewpoint, 90.0), Scene(world, viewpoint, 90.0))
-    spots = expose_all(view, 24)
+    spots = expose_all(view, 24, :square)
     for at, unshaded in render(Scene(bare, viewpoint, 90.0), 24).pixels {
       // Only a pixel by the line from the Sun through the moon needs the model's many rays.
       center = plain.right * (F64(at % 24) - 11.5) + plain.up() * (11.5 - F64(at / 24))
@@ -674,7 +674,7 @@ test "a globe or a moon that's smaller than a pixel has the model's light, and i
     field = F64(side) * 10.0.pow(rng.float())
     viewpoint = random_viewpoint(edit rng, field)
     plain = Model(world, viewpoint, day)
-    for at, spot in expose_all(Scene(world, viewpoint, day), side) {
+    for at, spot in expose_all(Scene(world, viewpoint, day), side, :square) {
       if not (6 <= at % side <= 10 and 6 <= at / side <= 10) {
         expect spot.pixel == canvas.black
         continue
@@ -695,4 +695,53 @@ test "a globe or a moon that's smaller than a pixel has the model's light, and i
   }
 
   expect eclipse_count > 10
+}
+
+test "a round picture of size 16 keeps the middle six pixels of its top row" {
+  // The globe fills this view.
+  view = Scene(upright, Viewpoint { azimuth: 0.0, elevation: 0.0, field: 0.5 }, 0.0)
+  rows = render(view, 16, :round).pixels.chunks(16).map(row => {
+    row.map(pixel => if pixel == canvas.black { "." } else { "#" }).join("")
+  })
+
+  expect rows[..8].join("\n") == """
+    .....######.....
+    ...##########...
+    ..############..
+    .##############.
+    .##############.
+    ################
+    ################
+    ################
+    """
+  expect rows == rows.reversed()
+}
+
+test "a round picture is the square one with black corners, and lists just the shadows that are left" {
+  var rng = random.new(31), lost_count = 0, kept_count = 0
+  for _ in 0..200 {
+    world = colorful_planet(edit rng)
+    viewpoint = random_viewpoint(edit rng, field: 0.3 + 2.0 * rng.float())
+    (view, side) = (Scene(world, viewpoint, 100.0 * rng.float()), 16 + rng.below(20))
+    (square, round) = (render(view, side), render(view, side, :round))
+    var counts = Map<Eclipse, Int>()
+    for at, pixel in round.pixels {
+      (column, row, half) = (at % side, at / side, F64(side) / 2.0)
+      if (F64(column) + 0.5 - half).hypot(F64(row) + 0.5 - half) > half {
+        expect pixel == canvas.black
+      } else {
+        expect pixel == square.pixels[at]
+        for eclipse in sampling.expose(view, side, column, row).eclipses {
+          counts.increment(eclipse)
+        }
+      }
+    }
+
+    expect round.pixels.size == side * side
+    expect Map.of(round.sightings, seen => (seen.eclipse, Int(seen.pixel_count))) == counts
+    kept_count += counts.size
+    lost_count += square.sightings.size - counts.size
+  }
+
+  expect kept_count > 100 and lost_count > 5
 }

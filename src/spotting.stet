@@ -14,7 +14,7 @@ import ./solids { Body, Solid }
 data Tile { column: Size, row: Size, side: Size }
 
 pub fn is_listed(view: Scene, side: Side, eclipse: Eclipse) -> Bool {
-  claim if result { picture.shows(view, side, eclipse) }
+  claim if result { picture.shows(view, side, :square, eclipse) }
 
   var whole = Tile { column: 0, row: 0, side: 1 }
   while whole.side < side { whole.side *= 2 }
