@@ -2,7 +2,7 @@
 import parallel
 import ./camera { Viewpoint }
 import ./eclipses { Eclipse }
-import ./picture { Side }
+import ./picture { Shape, Side }
 import ./planet { Planet }
 import ./scene { Scene }
 import ./sky { Day }
@@ -18,7 +18,7 @@ const days_at_once = 10.0
 const events_at_once = 64
 
 // All that a view depends on, apart from its day.
-pub data Observer { world: read Planet, viewpoint: Viewpoint, side: Side }
+pub data Observer { world: read Planet, viewpoint: Viewpoint, side: Side, shape: Shape = :square }
 
 // An eclipse, and the day of the view that shows it.
 pub data Showing { event: Event, day: Day }
@@ -27,7 +27,7 @@ pub data Findings { shown: List<Showing> = [], passed_over: Size = 0 }
 
 // The view has the eclipse that it's named for, and no moons that overlap.
 spec fn Observer.confirms(self, showing: Showing) -> Bool {
-  picture.shows(Scene(@world, @viewpoint, showing.day), @side, :square, showing.event.eclipse)
+  picture.shows(Scene(@world, @viewpoint, showing.day), @side, @shape, showing.event.eclipse)
     and sky.overlapping_moons(@world.moons, showing.day) is none
 }
 
@@ -92,6 +92,9 @@ fn Observer.first_moment(self, event: Event) -> Day? {
 // The day that's so many tenths of the way through an event, if it serves.
 fn Observer.try_moment(self, event: Event, tenths: Size) -> Day? {
   day = event.days.moment(tenths, 10)
-  if not spotting.is_listed(Scene(@world, @viewpoint, day), @side, event.eclipse) { return none }
+  if not spotting.is_listed(Scene(@world, @viewpoint, day), @side, @shape, event.eclipse) {
+    return none
+  }
+
   if sky.overlapping_moons(@world.moons, day) is none { day } else { none }
 }

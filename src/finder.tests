@@ -4,13 +4,13 @@ import ./planet { Moon }
 
 // Times the whole span first, and draws the whole view for each moment that it tries.
 fn plain_find(observer: Observer, days: Span, wanted: Size) -> Findings {
-  Observer { world, viewpoint, side } = observer
+  Observer { world, viewpoint, side, shape } = observer
   var findings = Findings {}, table = Timetable(world, timetable.moon_eclipses(world), days)
   for event in table.take_until(2e6) {
     Span { start, end } = event.days
     moments = [0.5, 0.3, 0.7, 0.1, 0.9].map(share => (start + share * (end - start)).round_to(4))
     chosen = moments.first_where(day => {
-      sightings = picture.render(Scene(world, viewpoint, day), side).sightings
+      sightings = picture.render(Scene(world, viewpoint, day), side, shape).sightings
       sightings.any(seen => seen.eclipse == event.eclipse)
         and sky.overlapping_moons(world.moons, day) is none
     })
@@ -48,6 +48,23 @@ test "a search finds what a plain one does" {
   }
 
   expect shown_count > 20 and passed_count > 10
+}
+
+test "a round picture's search takes no moment whose shadow is only in a corner" {
+  set_time_limit(120s)
+  var rng = random.new(32), changed_count = 0
+  for _ in 0..30 {
+    // These views are close, so moons and rings often reach the corners.
+    world = wandering_planet(edit rng)
+    viewpoint = random_viewpoint(edit rng, field: 1.0 + rng.float())
+    (square, days) = (Observer { world, viewpoint, side: 16 }, Span { start: 0.0, end: 1.0 })
+    round = Observer { ..square, shape: :round }
+    findings = round.find(timetable.moon_eclipses(world), days, 3)
+    expect findings == plain_find(round, days, 3)
+    if findings != square.find(timetable.moon_eclipses(world), days, 3) { changed_count += 1 }
+  }
+
+  expect changed_count > 3
 }
 
 test "a moment is skipped if any two moons overlap, and the others are tried in order" {

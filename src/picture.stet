@@ -65,14 +65,21 @@ pub spec fn shows(view: Scene, side: Side, shape: Shape, eclipse: Eclipse) -> Bo
 }
 
 // Traces just one pixel, and says whether it counts toward an eclipse.
-pub fn counts_toward(view: Scene, side: Side, column: Size, row: Size, eclipse: Eclipse) -> Bool {
+pub fn counts_toward(
+  view: Scene,
+  side: Side,
+  shape: Shape,
+  column: Size,
+  row: Size,
+  eclipse: Eclipse,
+) -> Bool {
   require column < side, row < side
 
-  claim if result { shows(view, side, :square, eclipse) }
+  claim if result { shows(view, side, shape, eclipse) }
 
   spec at = row * side + column
   prove at < side * side and at % side == column and at / side == row
-  sampling.expose(view, side, column, row).eclipses.has(eclipse)
+  expose(view, side, shape, column, row).eclipses.has(eclipse)
 }
 
 // Whether there's nothing to see at a pixel. One that an eclipse has turned black isn't empty.

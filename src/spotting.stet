@@ -3,7 +3,7 @@
 // A search may try tens of thousands of views. So each is split into ever smaller tiles, any tile
 // in which no ray could see the shadow is dropped, and only the pixels that are left get traced.
 import ./eclipses { Eclipse }
-import ./picture { Side }
+import ./picture { Shape, Side }
 import ./rings { Slant }
 import ./sampling
 import ./scene { Scene }
@@ -13,15 +13,24 @@ import ./solids { Body, Solid }
 // A square of pixels, from its top left one. Its side is a power of two.
 data Tile { column: Size, row: Size, side: Size }
 
-pub fn is_listed(view: Scene, side: Side, eclipse: Eclipse) -> Bool {
-  claim if result { picture.shows(view, side, :square, eclipse) }
+// Whether a picture has none of the tile's pixels. If it has any, it has the one nearest its
+// center.
+fn Tile.is_cut_off(self, side: Side, shape: Shape) -> Bool {
+  if @column >= side or @row >= side { return true }
+
+  (middle, last) = (side / 2, @side - 1)
+  not shape.keeps(side, middle.clamp(@column, @column + last), middle.clamp(@row, @row + last))
+}
+
+pub fn is_listed(view: Scene, side: Side, shape: Shape, eclipse: Eclipse) -> Bool {
+  claim if result { picture.shows(view, side, shape, eclipse) }
 
   var whole = Tile { column: 0, row: 0, side: 1 }
   while whole.side < side { whole.side *= 2 }
 
   var tiles: List<Tile> = [whole]
   while tiles.pop() is some(tile) {
-    if tile.column >= side or tile.row >= side { continue }
+    if tile.is_cut_off(side, shape) { continue }
     if not may_show(view, sampling.bounds(view, side, tile.column, tile.row, tile.side), eclipse) {
       continue
     }
@@ -31,7 +40,7 @@ pub fn is_listed(view: Scene, side: Side, eclipse: Eclipse) -> Bool {
       for (across, down) in [(0, 0), (half, 0), (0, half), (half, half)] {
         tiles.push(Tile { column: tile.column + across, row: tile.row + down, side: half })
       }
-    } else if picture.counts_toward(view, side, tile.column, tile.row, eclipse) {
+    } else if picture.counts_toward(view, side, shape, tile.column, tile.row, eclipse) {
       return true
     }
   }

@@ -22,18 +22,38 @@ fn eventful_view(edit rng: random.Rng) -> (Scene, List<Eclipse>) {
 }
 
 test "an eclipse is spotted just when the whole picture lists it" {
+  shape = each(Shape.all)
   var rng = random.new(24), listed_count = 0
   for _ in 0..150 {
     ((view, sought), side) = (eventful_view(edit rng), 16 + rng.below(20))
-    sightings = picture.render(view, side).sightings
+    sightings = picture.render(view, side, shape).sightings
     for eclipse in sought {
       expected = sightings.any(sighting => sighting.eclipse == eclipse)
-      expect is_listed(view, side, eclipse) == expected
+      expect is_listed(view, side, shape, eclipse) == expected
       if expected { listed_count += 1 }
     }
   }
 
   expect listed_count > 50
+}
+
+test "a tile is cut off just when the picture has none of its pixels" {
+  shape = each(Shape.all)
+  for side in 16..=40 {
+    for size in [1, 2, 4, 8, 16, 32, 64] {
+      var kept = Set<(Int, Int)>()
+      for at in 0..side * side {
+        (column, row) = (at % side, at / side)
+        if shape.keeps(side, column, row) { kept.add((column / size, row / size)) }
+      }
+
+      for at in 0..(64 / size).pow(2) {
+        (across, down) = (at % (64 / size), at / (64 / size))
+        tile = Tile { column: across * size, row: down * size, side: size }
+        expect tile.is_cut_off(side, shape) == not kept.has((across, down))
+      }
+    }
+  }
 }
 
 test "no tile is dropped that has a pixel which counts toward the eclipse" (seed: u32) {
