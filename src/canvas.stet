@@ -37,10 +37,13 @@ pub fn Canvas.set(edit self, x: Int, y: Int, pixel: Pixel) {
   @pixels[y * @width + x] = pixel
 }
 
-pub fn Canvas.ppm(self) -> List<u8> {
-  var file = copy "P6\n{@width} {@height}\n255\n".bytes
-  file.reserve(3 * @pixels.size)
-  for pixel in @pixels { file.extend([pixel.red, pixel.green, pixel.blue]) }
+pub fn Canvas.ppm(self) -> List<u8> { ppm(@width, @height, @pixels) }
+
+// The pixels go row by row, from the top.
+pub fn ppm(width: Size, height: Size, pixels: [Pixel]) -> List<u8> {
+  var file = copy "P6\n{width} {height}\n255\n".bytes
+  file.reserve(3 * pixels.size)
+  for pixel in pixels { file.extend([pixel.red, pixel.green, pixel.blue]) }
   file
 }
 

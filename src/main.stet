@@ -1,10 +1,12 @@
 // seasons PLANET --out PLATE
 //
 // Reads a planet, saves a plate of views around its year, and prints what each one shows.
+// With --dome, it saves one round view in place of the plate.
 import cli
 import io
 import system
 import ./camera { Viewpoint }
+import ./canvas
 import ./captions { Caption, Occasion }
 import ./eclipses { Eclipse }
 import ./finder { Observer }
@@ -24,9 +26,11 @@ const max_traced_pixels = 100_000_000
 // Draws a ringed planet through its year, and lists the eclipses in each view.
 data Options {
   planet: cli.File,  // a JSON file that describes the planet
-  out: cli.File,  // where to save the plate, as a PPM picture
-  views: ViewCount?,  // show N days, evenly spread over the span (default: 12)
-  days: ChosenDays,  // show this day, counted from the northern spring equinox
+  out: cli.File,     // where to save the plate, as a PPM picture
+  dome: Bool,        // save just one view, as a circle with black corners and no lettering
+  // show N days, evenly spread over the span (default: 12, or 1 with --dome) (1 to 1000)
+  views: Int?,
+  days: List<Day>,  // show this day, counted from the northern spring equinox
   from: Day?,  // start the span on this day (default: 0)
   to: Day?,  // end the span on this day (default: a year after its start)
   find: Bool,  // show the first N eclipses of or by moons that can be seen in the span
@@ -39,7 +43,12 @@ data Options {
   // show this far from the planet's center (default: the rings and near moons)
   field: camera.Field?,
 }
-  where views is none or days.is_empty(), "give --views or --day, but not both",
+  // The counts are limited here and not by their types, so that --dome's reason comes first.
+  where not dome or ((views else 1) <= 1 and days.size <= 1),
+    "--dome holds one view, so it can't go with --views above 1 or with more than one --day",
+    1 <= (views else 1) <= max_views, "--views must be 1 to 1000",
+    days.size <= max_views, "--day: can be given at most 1,000 times",
+    views is none or days.is_empty(), "give --views or --day, but not both",
     days.is_empty() or (not find and from is none and to is none),
     "--day can't go with --find, --from or --to",
     find or (of is none and on is none), "--of and --on need --find"
@@ -62,7 +71,6 @@ Options is cli.Cli {
 const max_views = 1000
 
 type ViewCount = Int where 1 <= it <= max_views
-type ChosenDays = List<Day> where it.size <= max_views, "can be given at most 1,000 times"
 
 fn Options.viewpoint(self, world: Planet) -> Viewpoint {
   Viewpoint {
@@ -74,7 +82,13 @@ fn Options.viewpoint(self, world: Planet) -> Viewpoint {
 }
 
 fn Options.view_count(self) -> ViewCount {
-  if @days.is_empty() { @views else 12 } else { @days.size }
+  if not @days.is_empty() { return @days.size }
+
+  @views else if @dome { 1 } else { 12 }
+}
+
+fn Options.shape(self) -> picture.Shape {
+  if @dome { :round } else { :square }
 }
 
 // Returns none if no option asks for a span.
@@ -127,7 +141,7 @@ fn Options.plan(self, world: Planet) -> Plan {
   claim if succeeds {
     every occasion in result.days {
       if occasion.found is some(event) {
-        picture.shows(Scene(world, @viewpoint(world), occasion.day), @size, :square, event.eclipse)
+        picture.shows(Scene(world, @viewpoint(world), occasion.day), @size, @shape(), event.eclipse)
       }
     }
   }
@@ -144,7 +158,7 @@ fn Options.plan(self, world: Planet) -> Plan {
     return Plan { days: within.spread(@view_count()).map(day => Occasion { day, decimals }) }
   }
 
-  observer = Observer { world, viewpoint: @viewpoint(world), side: @size }
+  observer = Observer { world, viewpoint: @viewpoint(world), side: @size, shape: @shape() }
   findings = observer.find(@sought(world), within, @view_count())
   Plan {
     days: findings.shown.map(showing => Occasion {
@@ -178,19 +192,20 @@ fn draw_panels(
   viewpoint: Viewpoint,
   days: [Occasion],
   side: picture.Side,
+  shape: picture.Shape = :square,
 ) -> List<Panel> {
   // Each day has a panel, in order, whose caption is made from that panel's own picture.
   claim result.size == days.size
   claim every index, panel in result {
     view = Scene(world, viewpoint, days[index].day)
-    identical(panel.picture, picture.render(view, side))
+    identical(panel.picture, picture.render(view, side, shape))
       and panel.caption == Caption(index, world, days[index], view, panel.picture.sightings)
       and identical(panel.guides, Guides(world, viewpoint, view))
   }
 
   List.filled_by(days.size, index => {
     view = Scene(world, viewpoint, days[index].day)
-    drawn = picture.render(view, side)
+    drawn = picture.render(view, side, shape)
     caption = Caption(index, world, days[index], view, drawn.sightings)
     Panel { picture: drawn, caption, guides: Guides(world, viewpoint, view) }
   })
@@ -220,23 +235,31 @@ fn print_list(list: Str) {
 }
 
 fn run(options: Options) {
-  // The panels are of the planet, viewpoint, days and size that were given.
-  claim before draw_panels(world, viewpoint, days, side) {
+  // The panels are of the planet, viewpoint, days, size and shape that were given.
+  claim before draw_panels(world, viewpoint, days, side, shape) {
     identical(viewpoint, options.viewpoint(world))
       and (options.plan(world) returns plan and identical(days, plan.days[..]))
       and side == options.size
+      and (shape == :round) == options.dome
       and any read_planet(file) returned given {
         identical(file, options.planet) and identical(world, given)
       }
   }
 
-  // The plate that's saved and the list that's printed are of the same panels.
+  // The plate or the dome picture that's saved and the list that's printed are of the same panels.
   claim before plate.compose(_, _, panels, _) {
     any draw_panels returned drawn { identical(panels, drawn) }
   }
 
   claim before io.save(_, bytes, _) {
-    any plate.compose returned sheet { bytes == sheet.ppm() }
+    if options.dome {
+      any draw_panels returned panels {
+        panels.size == 1
+          and bytes == canvas.ppm(options.size, options.size, panels[0].picture.pixels)
+      }
+    } else {
+      any plate.compose returned sheet { bytes == sheet.ppm() }
+    }
   }
 
   claim if succeeds {
@@ -273,10 +296,15 @@ fn run(options: Options) {
   check_moons_apart(options.planet, world, plan.days)
 
   viewpoint = options.viewpoint(world)
-  panels = draw_panels(world, viewpoint, plan.days, options.size)
-  sheet =
-    plate.compose(captions.title(world), captions.subtitle(world, viewpoint), panels, options.size)
-  io.save(options.out.path(), sheet.ppm()) catch e { fail Failure.write_failed("{e}") }
+  panels = draw_panels(world, viewpoint, plan.days, options.size, options.shape())
+  file = if options.dome {
+    canvas.ppm(options.size, options.size, panels[0].picture.pixels)
+  } else {
+    subtitle = captions.subtitle(world, viewpoint)
+    plate.compose(captions.title(world), subtitle, panels, options.size).ppm()
+  }
+
+  io.save(options.out.path(), file) catch e { fail Failure.write_failed("{e}") }
 
   print_list(full_list(panels, plan.passed_over))
 }

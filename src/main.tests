@@ -320,12 +320,17 @@ test "a search names each eclipse that it shows, and counts those that it passed
   })
 }
 
+const two_rings_and_pip = """
+  \{"name": "P", "year": 3600, "tilt": 98, "flattening": 0.2,
+  "rings": [\{"inner": 1.3, "outer": 1.6, "opacity": 0.5},
+  \{"inner": 1.9, "outer": 2.2, "opacity": 0.5}],
+  "moons": [\{"name": "Pip", "radius": 0.1, "orbit": 2.7, "period": 2.3, "phase": 332,
+  "inclination": 10, "node": 240}]}
+  """
+
 test "a search times the rings as one sheet, and gives each eclipse its own view" with scenarios {
-  fields = `"tilt": 98, "flattening": 0.2, "rings": [{"inner": 1.3, "outer": 1.6, "opacity": 0.5}, `
-    + `{"inner": 1.9, "outer": 2.2, "opacity": 0.5}], "moons": [{"name": "Pip", "radius": 0.1, `
-    + `"orbit": 2.7, "period": 2.3, "phase": 332, "inclination": 10, "node": 240}]`
   with_tool(() => {
-    write_file("p.json", `{"name": "P", "year": 3600, ` + fields + "}")
+    write_file("p.json", two_rings_and_pip)
     expect run_command("p.json -o p.ppm --find --from 200 --to 202.3").stdout == """
       1. Northern spring
         Found: the rings on Pip, day 200 to 200.1526
@@ -516,4 +521,137 @@ test "a bad choice of bodies is refused with the reason" with scenarios {
     write_file("p.json", sample)
     expect_refusal(run_command("{options} -o p.ppm"), reason)
   })
+}
+
+test "a dome picture is the round view alone, and its caption is printed" with scenarios {
+  world = planet.parse(two_rings_and_pip)
+  view =
+    Scene(world, Viewpoint { azimuth: 40.0, elevation: 35.0, field: 1.06 * (2.7 + 0.1) }, 200.98)
+  pixels = picture.render(view, 200, :round).pixels
+  with_tool(() => {
+    write_file("p.json", two_rings_and_pip)
+    expect run_command("p.json -o p.ppm --dome --day 200.98 --size 200") == CommandResult {
+      exit_code: 0,
+      stdout: """
+        1. Northern spring
+          Day 200.98: Sun over 19.9°N, never sets beyond 70.1°N
+          Rings: lit face
+          * Shadow of Pip on the rings (45 pixels)
+          * Shadow of Pip on the globe (43 pixels)
+          * Shadow of the globe on the rings (453 pixels)
+          * Shadow of the rings on the globe (335 pixels)
+
+        """,
+    }
+
+    rows = pixels.flat_map(pixel => [pixel.red, pixel.green, pixel.blue])
+    expect read_file_bytes("p.ppm") == concat(["P6\n200 200\n255\n", rows])
+  })
+}
+
+const thin_ring = `"tilt": 30, "rings": [{"inner": 1.3, "outer": 2.2, "opacity": 0.6}]`
+
+test "a dome picture is of day 0 by default" with scenarios {
+  with_tool(() => {
+    expect listing(thin_ring, "--dome --size 16") == """
+      1. Northern spring equinox
+        Day 0: Sun over the equator
+        Rings: edge-on to the Sun, so dark
+        No eclipse is visible
+
+      """
+  })
+}
+
+test "a dome picture can have an odd size, and edge-on rings" with scenarios {
+  with_tool(() => {
+    expect listing(thin_ring, "--dome --day 270 --azimuth 0 --elevation 0 --size 101") == """
+      1. Northern winter solstice
+        Day 270: Sun over 30°S, never sets beyond 60°S
+        Rings: edge-on, so out of sight
+        * Shadow of the rings on the globe (152 pixels)
+
+      """
+  })
+}
+
+test "a dome picture of a span shows its first day" with scenarios {
+  with_tool(() => {
+    expect listing(far, "--dome --from 9.2233 --to 10 {each("--views 1", "")} --size 120") == """
+      1. No seasons
+        Day 9.2233: Sun over the equator
+        * Shadow of Far on the globe (80 pixels)
+
+      """
+  })
+}
+
+test "a search for a dome stops at one eclipse, and --day draws it again" with scenarios {
+  with_tool(() => {
+    expect listing(far, "--dome --find --from 1 --size 120") == """
+      1. No seasons
+        Found: Far on the globe, day 9.1661 to 9.2954
+        Day 9.2308: Sun over the equator
+        * Shadow of Far on the globe (85 pixels)
+
+      Shown: 1. Passed over: 1.
+
+      """
+
+    found = read_file_bytes("p.ppm")
+    expect listing(far, "--dome --day 9.2308 --size 120").ends_with("(85 pixels)\n")
+    expect read_file_bytes("p.ppm") == found
+  })
+}
+
+test "a search for a dome that shows nothing saves nothing" with scenarios {
+  options = `--dome --find --of Far --on "the globe" --from 1 --to 30`
+  with_tool(() => {
+    write_file("p.json", `{"name": "P", "year": 360, ` + far + "}")
+    expect run_command("p.json -o p.ppm {options} {from_sun}")
+      == CommandResult { exit_code: 1, stdout: "Shown: 0. Passed over: 3.\n" }
+    expect read_file_bytes("p.ppm") is none
+  })
+}
+
+test "a shadow in a corner is listed and found for a plate, but not for a dome" with scenarios {
+  // From above, the globe's shadow points at a corner, and Pip crosses it outside the circle.
+  pip =
+    `"tilt": 0, "moons": [{"name": "Pip", "radius": 0.1, "orbit": 2.5, "period": 9, "phase": 180}]`
+  view = "--follow-sun --azimuth 45 --elevation 90 --field 2 -s 64"
+  search = "{view} --find --on Pip --to 30 -n 1"
+  with_tool(() => {
+    expect listing(pip, "{view} -d 0").contains("Shadow of the globe on Pip")
+    expect listing(pip, "{view} -d 0 --dome").ends_with("No eclipse is visible\n")
+    expect listing(pip, search).ends_with("Shown: 1. Passed over: 0.\n")
+    expect run_command("p.json -o p.ppm {search} --dome")
+      == CommandResult { exit_code: 1, stdout: "Shown: 0. Passed over: 4.\n" }
+  })
+}
+
+test "several views are refused for a dome, with a reason that names it" with scenarios {
+  options = each(
+    "--views 2",
+    "--day 10 --day 20",
+    "-d 10 -d 10",
+    "-n 2 --find",
+    "-n 2 -s 4096",
+    "-n 2 -d 1",
+    "-d 1 -d 2 --find",
+    "-n 1001",
+    "-d 1 ".repeat(1001),
+  )
+  with_tool(() => expect_refusal(run_command("plain.json -o p.ppm --dome {options}"), "--dome"))
+}
+
+test "the other refusals are the same with --dome or without" with scenarios {
+  (options, reason) = each(
+    ("-n 0", "--views must be 1 to 1000"),
+    ("-n 1 -d 1", "give --views or --day, but not both"),
+    ("-d 1 --find", "--day can't go with"),
+    ("--on Far", "need --find"),
+    ("--to 0", "must end after it starts"),
+    ("-o plain.json", "would overwrite"),
+  )
+  with_tool(() => expect_refusal(draw(options + each("", " --dome")), reason))
 }
