@@ -41,6 +41,10 @@ pub fn Canvas.ppm(self) -> List<u8> { ppm(@width, @height, @pixels) }
 
 // The pixels go row by row, from the top.
 pub fn ppm(width: Size, height: Size, pixels: [Pixel]) -> List<u8> {
+  claim result
+    == "P6\n{width} {height}\n255\n".bytes
+      + pixels.flat_map(pixel => [pixel.red, pixel.green, pixel.blue])
+
   var file = copy "P6\n{width} {height}\n255\n".bytes
   file.reserve(3 * pixels.size)
   for pixel in pixels { file.extend([pixel.red, pixel.green, pixel.blue]) }

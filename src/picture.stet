@@ -10,7 +10,16 @@ pub type Side = Int where 16 <= it <= 4096
 // The part of a view that's shown. A round one touches all four sides, and has black corners.
 pub type Shape = square | round
 
+// Whether a pixel's center is more than half the side from the picture's center. It's worked out
+// from the top left corner, in half pixels.
+pub spec fn is_outside_circle(side: Int, column: Int, row: Int) -> Bool {
+  (x, y) = (2 * column + 1, 2 * row + 1)
+  x * x + y * y + side * side > 2 * side * (x + y)
+}
+
 pub fn Shape.keeps(self, side: Side, column: Int, row: Int) -> Bool {
+  claim result == (self == :square or not is_outside_circle(side, column, row))
+
   // These are in half pixels, from the picture's center to the pixel's.
   (across, down) = (2 * column + 1 - side, 2 * row + 1 - side)
   self == :square or across * across + down * down <= side * side
@@ -48,6 +57,19 @@ pub fn render(view: Scene, side: Side, shape: Shape = :square) -> Picture {
     }
   }
 
+  // A round picture is black outside its circle, and no other pixel depends on the shape.
+  claim result.pixels.size == side * side
+  claim every at, pixel in result.pixels {
+    if shape == :round and is_outside_circle(side, at % side, at / side) {
+      pixel == Pixel { red: 0, green: 0, blue: 0 }
+    } else {
+      pixel == sampling.expose(view, side, at % side, at / side).pixel
+    }
+  }
+
+  // Every eclipse that it lists can be seen in the part that's shown.
+  claim every sighting in result.sightings { shows(view, side, shape, sighting.eclipse) }
+
   spots = expose_all(view, side, shape)
   Picture {
     side,
@@ -60,7 +82,8 @@ pub fn render(view: Scene, side: Side, shape: Shape = :square) -> Picture {
 // Whether some pixel of the view's picture counts toward the eclipse.
 pub spec fn shows(view: Scene, side: Side, shape: Shape, eclipse: Eclipse) -> Bool {
   any at in 0..side * side {
-    expose(view, side, shape, at % side, at / side).eclipses.has(eclipse)
+    (shape == :square or not is_outside_circle(side, at % side, at / side))
+      and sampling.expose(view, side, at % side, at / side).eclipses.has(eclipse)
   }
 }
 
