@@ -49,6 +49,17 @@ That prints:
 
 On four cores, a dozen on either sample take about a second. Passing over a sample's whole year takes a second too, or up to 20 with a very large `--size` or `--field`. It's slowest when the rings are within a millionth of a degree of edge-on, but not exactly so: 6 seconds at the default size, 24 at 1080 and two minutes at 2886.
 
+## One round picture for a dome
+`--dome` saves one view alone, exactly `--size` pixels wide and high, as a circle that touches all four sides. It has black corners, a sharp rim and no lettering. The caption is printed as usual.
+
+    tmp/seasons planets/sideways.json -o dome.ppm --dome --day 300 --size 1080
+
+    # A close view of the next shadow of Ember that falls on the globe inside the circle.
+    tmp/seasons planets/sideways.json -o dome.ppm --dome --find --of Ember --on "the globe" --from 200 --field 1.3
+
+- `--views` defaults to 1, so without `--day` or `--find` it shows the span's first day. `--views` above 1, or more than one `--day`, is refused.
+- The view is the plate's, cropped and not shrunk. A close `--field` can leave a shadow partly or wholly in the corners. The caption counts only the pixels in the circle, and `--find` looks only there.
+
 ## Describing a planet
 A planet is a JSON file, like those in planets/. Lengths are in the planet's equatorial radii, angles in degrees and times in days. Day 0 is the northern spring equinox. Colors are written as in CSS. The fields in **bold** are required.
 
@@ -70,8 +81,8 @@ The proofs are about runs that finish, and they don't reach the geometry or the 
 - Only tested: that the axis has the tilt that was asked for, that it stays put in the views with `--follow-sun`, and that the pixels, the letters and the map are drawn where the model has them.
 
 **The list of eclipses**
-- Proved: a pixel counts toward an eclipse if giving back the light that's recorded for that shadow would change its color. It counts toward no other, except just one of several that only show together. A pixel that counts toward none would look the same with all of that light given back. A view's eclipses are just those with at least one such pixel in its picture, each once and with the right count.
-- Proved: a view's caption has one line for each of its eclipses and for no other, and says "No eclipse is visible" just when there's none. A run that succeeds prints those captions in order, then the counts if it had `--find`, and nothing else. The plate is made from the same views, which are of the planet that was read, at the size that was given. The step that sets a caption for the plate leaves out no entry.
+- Proved: a pixel that's shown counts toward an eclipse if giving back the light that's recorded for that shadow would change its color. It counts toward no other, except just one of several that only show together. A pixel that counts toward none would look the same with all of that light given back. A view's eclipses are just those with at least one such pixel in its picture, each once and with the right count.
+- Proved: a view's caption has one line for each of its eclipses and for no other, and says "No eclipse is visible" just when there's none. A run that succeeds prints those captions in order, then the counts if it had `--find`, and nothing else. The plate or the dome picture is made from the same views, which are of the planet that was read, at the size that was given. The step that sets a caption for the plate leaves out no entry.
 - Only tested: the wording of a line, turning light into a color, and working out the days and the viewpoint from the options. So is laying out the plate: long lines lose no letters, each view has its own caption, labels and map, and those cover nothing in it.
 - Only tested: a pixel counts toward an eclipse only if the model sees that shadow within a sixth of a pixel of it. On the planets that are tried, it does count if the model's shadow covers a seventh of it and darkens it by two levels, though a sliver that size can be missed on others. A moon that's out of the view changes no pixel that doesn't count toward its eclipse.
 
@@ -81,6 +92,11 @@ The proofs are about runs that finish, and they don't reach the geometry or the 
 - Proved: the step that finds one pair's next eclipse never goes back, and takes it only from the days that it has just gone over.
 - Only tested: that no eclipse is missed, split or taken twice, their order, and `--of` and `--on`. Starts and ends are checked against the model to a millionth of a day, and the search against one in even steps. That includes tiny moons, grazing shadows, and moons that pass through the rings or each other. A break of less than a millionth of a day in an eclipse may go unnoticed.
 - Only tested: that a printed day reads back as the day that was drawn, so that `--day` gives the same view and shadows.
+
+**The dome picture**
+- Proved: the file that's saved is a PPM of one view, `--size` pixels wide and high, and has nothing else. Every pixel whose center is more than half the size from the picture's center is pure black. Every other is the same as in the square view that a plate is made from.
+- Proved: its caption lists an eclipse, and a search names one, only if a pixel in the circle counts toward it. No pixel outside the circle is counted.
+- Only tested: that a saved plate has those same pixels, that a search misses no shadow in the circle, and the reason that's given for refusing several views.
 
 **Shadows**
 - Proved: when the Sun is straight behind the viewer, tracing a line of sight records no shadow cast by the globe or by a moon.
@@ -97,5 +113,5 @@ The proofs are about runs that finish, and they don't reach the geometry or the 
 
 **Your planet and your files**
 - Checked at run time: the planet and the options, as they're read. It's proved that those checks let through no ring or moon that's inside the globe, and no rings that overlap. The other limits, that moons which overlap in a view are refused, the reasons that are given, and that a good planet is accepted are only tested.
-- Proved: a run changes no file except by one save of `--out`, after finding that it isn't the planet's file. A run that's refused or has nothing to show saves nothing, and one that succeeds has saved its plate.
+- Proved: a run changes no file except by one save of `--out`, after finding that it isn't the planet's file. A run that's refused or has nothing to show saves nothing, and one that succeeds has saved its plate or dome picture.
 - Only tested: that a crash, a power cut or a failing disk during that save leaves the old plate or the new one.
