@@ -42,7 +42,13 @@ fn expose(view: Scene, side: Side, shape: Shape, column: Int, row: Int) -> Spot 
 // Every pixel of a view, with the eclipses that darken it.
 fn expose_all(view: Scene, side: Side, shape: Shape) -> List<Spot> {
   claim result.size == side * side
-  claim every at, spot in result { spot == expose(view, side, shape, at % side, at / side) }
+  claim every at, spot in result {
+    if shape == :round and is_outside_circle(side, at % side, at / side) {
+      spot.pixel == canvas.black and spot.eclipses.is_empty()
+    } else {
+      spot == sampling.expose(view, side, at % side, at / side)
+    }
+  }
 
   parallel.filled_by(side * side, at => expose(view, side, shape, at % side, at / side))
 }
