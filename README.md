@@ -76,20 +76,23 @@ A planet is a JSON file, like those in planets/. Lengths are in the planet's equ
 ## How sure it is
 The proofs are about runs that finish, and they don't reach the geometry or the amounts of light. Those are tested against a separate model, in src/model.tests, on drawn planets, days and viewpoints. It shares only the patterns of the clouds and the ringlets with the program.
 
+A pixel *counts toward* an eclipse when the program finds that the shadow shows there. Those are the pixels that a caption counts. Where a rule is proved of one *step*, it's only tested that the rest of the program gives that step the right things and keeps its answer.
+
 **The axis**
 - Proved: a viewer who is fixed in space has exactly the same line of sight, scale, globe, bands and rings on every day, and the same places for N and S. The axis on the small map doesn't depend on the day, even with `--follow-sun`.
 - Only tested: that the axis has the tilt that was asked for, that it stays put in the views with `--follow-sun`, and that the pixels, the letters and the map are drawn where the model has them.
 
 **The list of eclipses**
-- Proved: a pixel that's shown counts toward an eclipse if giving back the light that's recorded for that shadow would change its color. It counts toward no other, except just one of several that only show together. A pixel that counts toward none would look the same with all of that light given back. A view's eclipses are just those with at least one such pixel in its picture, each once and with the right count.
+- Proved: a view's eclipses are just those that a pixel of its picture counts toward, each once and with the right number of pixels.
+- Proved: the step that finishes a pixel counts it toward each shadow that changes its color, going by the light that was recorded as lost. Where shadows only change it together, it counts one of them. It counts no others.
 - Proved: a view's caption has one line for each of its eclipses and for no other, and says "No eclipse is visible" just when there's none. A run that succeeds prints those captions in order, then the counts if it had `--find`, and nothing else. The plate or the dome picture is made from the same views, which are of the planet that was read, at the size that was given. The step that sets a caption for the plate leaves out no entry.
-- Only tested: the wording of a line, turning light into a color, and working out the days and the viewpoint from the options. So is laying out the plate: long lines lose no letters, each view has its own caption, labels and map, and those cover nothing in it.
+- Only tested: the wording of a line, including its names and numbers, turning light into a color, and working out the days and the viewpoint from the options. So is laying out the plate: long lines lose no letters, each view has its own caption, labels and map, and those cover nothing in it.
 - Only tested: a pixel counts toward an eclipse only if the model sees that shadow within a sixth of a pixel of it. On the planets that are tried, it does count if the model's shadow covers a seventh of it and darkens it by two levels, though a sliver that size can be missed on others. A moon that's out of the view changes no pixel that doesn't count toward its eclipse.
 
 **Finding eclipses**
-- Proved: a view is named for an eclipse only if a pixel of its own picture counts toward that eclipse, so that it's listed there too. The name goes right under the title. A search shows no more than it was asked for, and uses no day on which it finds that moons overlap.
-- Proved: the step that chooses an eclipse's moment tries the five in order, and takes the first that passes its check. That check traces only the pixels where the shadow could be. It's only tested that it misses nothing that the whole picture lists, and that the count of those passed over is right.
-- Proved: the step that finds one pair's next eclipse never goes back, and takes it only from the days that it has just gone over.
+- Proved: a view is named for an eclipse only if a pixel of its own picture counts toward that eclipse, so that it's listed there too. The name goes right under the title. The step that searches shows no more than it was asked for, and uses no day on which it finds that moons overlap.
+- Proved: the step that chooses an eclipse's moment tries the five in order, and takes the first that passes its check. That check traces only the pixels where the shadow could be. It's only tested that the five days are right, that the check misses nothing that the whole picture lists, and that the count of those passed over is right.
+- Proved: the step that times one body's eclipses of another only moves forward, so each starts no earlier than the last one ended.
 - Only tested: that no eclipse is missed, split or taken twice, their order, and `--of` and `--on`. Starts and ends are checked against the model to a millionth of a day, and the search against one in even steps. That includes tiny moons, grazing shadows, and moons that pass through the rings or each other. A break of less than a millionth of a day in an eclipse may go unnoticed.
 - Only tested: that a printed day reads back as the day that was drawn, so that `--day` gives the same view and shadows.
 
@@ -99,8 +102,8 @@ The proofs are about runs that finish, and they don't reach the geometry or the 
 - Only tested: that a saved plate has those same pixels, that a search misses no shadow in the circle, and the reason that's given for refusing several views.
 
 **Shadows**
-- Proved: when the Sun is straight behind the viewer, tracing a line of sight records no shadow cast by the globe or by a moon.
-- Only tested: that the right viewpoints count as being there, and that from there an opaque ring's shadow isn't listed and a translucent ring's is.
+- Proved: when the Sun is straight behind the viewer, the step that traces a line of sight records no shadow cast by the globe or by a moon.
+- Only tested: that the right viewpoints count as being there, and that a whole view from there lists a translucent ring's shadow and no other.
 - Only tested: shadows fall where the model puts them, along 400,000 lines of sight. Along 200,000 more, each gets as much light as the model gives it, and each shadow takes as much. Whole pixels are within a level of the model's, or by an edge, within a quarter of its contrast.
 - Only tested: a moon's shadow that's narrower than a pixel takes the model's light from each pixel, to within a level and a quarter of that light. A globe or a moon that's smaller than a pixel is within two levels of the model's.
 - Only tested: an opaque ring lets no sunlight through, and the shadow of a moon or of edge-on rings makes no pixel brighter.
