@@ -655,3 +655,28 @@ test "the other refusals are the same with --dome or without" with scenarios {
   )
   with_tool(() => expect_refusal(draw(options + each("", " --dome")), reason))
 }
+
+// The file of a dome picture that has an upright planet's equator across its middle.
+fn globe_picture(fields: Str) -> List<u8> {
+  expect listing(`"tilt": 0, ` + fields, "--dome --size 201 --azimuth 0 --elevation 0")
+    == "1. No seasons\n  Day 0: Sun over the equator\n  No eclipse is visible\n"
+  read_file_bytes("p.ppm") else panic("the picture was saved")
+}
+
+fn band(from: Int, to: Int, color: Str = "#8b4513") -> Text {
+  "\{\"from\": {from}, \"to\": {to}, \"color\": \"{color}\"}"
+}
+
+test "a globe that's brown at every latitude has no stripes" with scenarios {
+  (color, bands): (Str, List<Text>) = each(
+    ("", [band(-90, 0), band(0, 90)]),
+    ("", List.filled_by(180, index => band(index - 90, index - 89))),
+    (`"color": "#8b4513", `, [band(0, 30, "white"), band(0, 30)]),
+  )
+  with_tool(() => {
+    drawn = globe_picture("{color}\"bands\": [{bands.join(", ")}]")
+    middle = "P6\n201 201\n255\n".size + 3 * (99 * 201 + 100)
+    expect drawn[middle..middle + 3] == [133, 66, 18]
+    expect drawn == globe_picture("\"bands\": [{band(-90, 90)}]")
+  })
+}
