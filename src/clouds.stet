@@ -26,14 +26,23 @@ pub fn Clouds.new(world: Planet) -> Clouds {
   Clouds { base: reflectance(world.color), bands }
 }
 
-// The color where `normal` is straight up. Waves and streaks keep the bands from looking painted.
-pub fn Clouds.color(self, normal: Vector) -> Rgb {
+// Waves and streaks keep the bands from looking painted. A place has the color of a latitude near
+// its own, and is a little dimmed.
+pub data Pattern { latitude: F32, brightness: F32 }
+
+// The pattern where `normal` is straight up.
+pub fn Pattern.at(normal: Vector) -> Pattern {
   up = normal.to_f32()
   from_axis = up.xy().length()
   latitude = up.z.atan2(from_axis).to_degrees()
   waves = noise(vec2(up.x * 7.0 + latitude * 0.21, up.y * 7.0 - latitude * 0.17)) - 0.5
   wavy = latitude + 2.0 * waves * from_axis
+  Pattern { latitude: wavy, brightness: 0.86 + 0.14 * noise(vec2(wavy * 0.4, up.x + up.y * 0.6)) }
+}
 
+// The color where `normal` is straight up.
+pub fn Clouds.color(self, normal: Vector) -> Rgb {
+  Pattern { latitude: wavy, brightness } = Pattern.at(normal)
   var color = @base
   for band in @bands {
     if band.from - blend < wavy < band.to + blend {
@@ -43,7 +52,7 @@ pub fn Clouds.color(self, normal: Vector) -> Rgb {
     }
   }
 
-  color * (0.86 + 0.14 * noise(vec2(wavy * 0.4, up.x + up.y * 0.6)))
+  color * brightness
 }
 
 test "a band colors its own latitudes, and a later one covers it" {

@@ -1,12 +1,12 @@
 // A plain model to compare the tracer with. It works in space and not in the planet's coordinates,
-// and follows single rays. All that it takes from the program is the patterns that are painted on
-// the clouds and the rings.
+// and follows single rays. All that it takes from the program is the clouds' waves and streaks, and
+// the ringlets.
 import colors { Color }
 import random
 import shading { Rgb }
 import vectors { vec3 }
 import ./camera { Viewpoint }
-import ./clouds { Clouds }
+import ./clouds { Pattern }
 import ./eclipses { Eclipse }
 import ./planet { Band, Moon, Planet, Ring }
 import ./rings { Look }
@@ -28,7 +28,6 @@ pub data Model {
   moons: List<Vector>,
   right: Vector,  // in the view
   way: Vector,    // that the viewer looks
-  clouds: Clouds,
   ring_glows: List<F64>,  // the share of full sunlight that each ring sends to the viewer
 }
 
@@ -53,7 +52,6 @@ pub fn Model.new(world: Planet, viewpoint: Viewpoint, day: F64) -> Model {
     moons,
     right: vec3(-sin(around), cos(around), 0.0),
     way,
-    clouds: Clouds(world),
     ring_glows: world.rings.map(ring => 1.3 * scattered(ring, -way.dot(axis), sun.dot(axis))),
   }
 }
@@ -179,6 +177,36 @@ data Surface { color: Rgb, sunlit: F64, filled: F64 }
 
 fn paint(color: Color) -> Rgb { shading.srgb(color.rgba >> 8) }
 
+// The color that the planet's description gives to a latitude, or just north of it at an edge.
+pub fn given_color(world: Planet, latitude: F64) -> Color {
+  world.bands.last_where(band => band.from <= latitude < band.to)?.color else world.color
+}
+
+// The average of the colors that were given within 1.5° of a place's wavy latitude, with the
+// nearest counting most. A pole's color goes on past the pole. `up` is in planet coordinates.
+pub fn cloud_color(world: Planet, up: Vector) -> Rgb {
+  pattern = Pattern.at(up)
+  middle = F64(pattern.latitude)
+  var cuts: List<F64> = [middle - 1.5, middle + 1.5]
+  for band in world.bands {
+    for edge in [band.from, band.to] {
+      if (edge - middle).abs() < 1.5 { cuts.push(edge) }
+    }
+  }
+
+  cuts.sort_by(cut => cut)
+  var total = shading.black
+  for at in 1..cuts.size {
+    // This is the area under a parabola, whose whole area from -1 to 1 is 1.
+    (south, north) = ((cuts[at - 1] - middle) / 1.5, (cuts[at] - middle) / 1.5)
+    weight = 0.75 * (north - south) - 0.25 * (north.powi(3) - south.powi(3))
+    color = given_color(world, cuts[at - 1].clamp(-90.0, 90.0.nextafter(0.0)))
+    total += paint(color) * F32(weight)
+  }
+
+  total * pattern.brightness
+}
+
 fn Model.surface(self, place: Place) -> Surface {
   up = @normal(place) else {
     index = @ring_at(place.point) else panic("it met a ring")
@@ -193,7 +221,7 @@ fn Model.surface(self, place: Place) -> Surface {
   color = if place.body is :moon(index) {
     paint(@world.moons[index].color)
   } else {
-    @clouds.color(turned(up, vec3(1.0, 0.0, 0.0), @world.tilt))
+    cloud_color(@world, turned(up, vec3(1.0, 0.0, 0.0), @world.tilt))
   }
 
   Surface { color, sunlit: max(up.dot(@sun), 0.0), filled: (1.0 - up.dot(@way)) / 2.0 }

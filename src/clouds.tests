@@ -1,0 +1,81 @@
+import random
+import ./camera { Viewpoint }
+import ./model { cloud_color, difference, given_color }
+import ./picture
+import ./scene { Scene }
+
+const palette = [
+  colors.rgb(0, 0, 0),
+  colors.rgb(255, 255, 255),
+  colors.rgb(139, 69, 19),
+  colors.rgb(0, 255, 0),
+]
+
+fn any_color(edit rng: random.Rng) -> Color { palette[rng.below(palette.size)] }
+
+// Its bands share a few edges, so they often meet, cover each other or reach a pole. Some bands and
+// gaps are far narrower than the blend.
+fn banded_planet(edit rng: random.Rng) -> Planet {
+  var edges: List<F64> = [-90.0, 90.0, -89.5, 90.0 - 1e-9]
+  for _ in 0..3 {
+    edge = 170.0 * rng.float() - 85.0
+    edges.extend([edge, edge + 4.0 * 0.1.powi(rng.below(3)) * rng.float()])
+  }
+
+  var bands = List<planet.Band>()
+  for _ in 0..rng.below(24) {
+    (from, to) = (edges[rng.below(edges.size)], edges[rng.below(edges.size)])
+    if from < to {
+      bands.push(planet.Band { from, to, color: any_color(edit rng) })
+    }
+  }
+
+  Planet { name: "P", tilt: 60.0, year: 4.0, color: any_color(edit rng), bands }
+}
+
+fn edges_of(world: Planet) -> List<F64> {
+  world.bands.flat_map(band => [F64(band.from), F64(band.to)]) + [-90.0, 90.0]
+}
+
+test "each place blends the colors that were given to the latitudes near it, and no other" (
+  seed: u32,
+) {
+  var rng = random.new(seed)
+  world = banded_planet(edit rng)
+  clouds = Clouds(world)
+  for edge in edges_of(world) {
+    for reach in [0.0, 1.0, 2.0, 3.0, 90.0] {
+      (north, east) = ((edge + reach * (2.0 * rng.float() - 1.0)).to_radians(), 7.0 * rng.float())
+      up = vectors.vec3(north.cos() * east.cos(), north.cos() * east.sin(), north.sin())
+      expect difference(clouds.color(up), cloud_color(world, up)) < 0.00002
+    }
+  }
+}
+
+// Gives every latitude the same color as `world` does, by other bands that cover another planet.
+fn described_again(edit rng: random.Rng, world: Planet) -> Planet {
+  var cuts = edges_of(world)
+  for _ in 0..rng.below(200) { cuts.push(180.0 * rng.float() - 90.0) }
+  cuts.sort_by(cut => cut)
+  cuts.dedup()
+  var pieces = List.filled_by(cuts.size - 1, at => {
+    planet.Band { from: cuts[at], to: cuts[at + 1], color: given_color(world, cuts[at]) }
+  })
+
+  rng.shuffle(edit pieces)
+  hidden = banded_planet(edit rng)
+  Planet { ..hidden, bands: hidden.bands + pieces }
+}
+
+fn levels(world: Planet, day: F64) -> List<u8> {
+  viewpoint = Viewpoint { azimuth: 20.0, elevation: 0.0, follows_sun: true, field: 1.0 }
+  drawn = picture.render(Scene(world, viewpoint, day), 24)
+  drawn.pixels.flat_map(pixel => [pixel.red, pixel.green, pixel.blue])
+}
+
+test "two descriptions that give every latitude the same color draw the same globe" (seed: u32) {
+  var rng = random.new(seed)
+  (world, day) = (banded_planet(edit rng), 4.0 * rng.float())
+  again = levels(described_again(edit rng, world), day)
+  for at, level in levels(world, day) { expect (Int(level) - Int(again[at])).abs() <= 1 }
+}
