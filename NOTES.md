@@ -16,6 +16,7 @@ None.
 10. Giving a found view's printed day to `--day`, with the same viewpoint, size, field and choice of `--dome`, draws the same view and lists the same shadows.
 11. In a dome picture, every pixel whose center is more than half the size from the picture's center is pure black.
 12. Every other pixel of a dome picture is exactly as in the same day's view on a plate, apart from the plate's lettering.
+13. Two descriptions that give every latitude the same color draw the same globe, to within one level in 255, however their bands are cut up or covered.
 
 ## Other rules that a user would notice
 - Every shadow that one body casts on another is an eclipse, including the globe's on the rings and the rings' on the globe. Those that involve a moon are listed first.
@@ -37,7 +38,7 @@ None.
 - No moon can be named exactly "the globe" or "the rings". `--of` and `--on` match names exactly too, so "The Globe" is a moon.
 - The north pole is the one that the tilt is measured to, even past 90°. A moon with an inclination over 90° goes round backward.
 - By default, a view takes in the rings and the moons that orbit within 2 radii of their edge. A moon that's out of the view still casts shadows in it.
-- Bands get soft edges and slight waves, and rings get fine ringlets. These only change colors, and the clouds don't turn from day to day.
+- Bands get soft edges and slight waves, and rings get fine ringlets. These only change colors, and the clouds don't turn from day to day. Where two bands meet, their own colors blend, and no other.
 - A pole's letter or a moon's name is left out if there's no empty sky for it. The small map of the orbit never follows the Sun, and is seen from at least 25° off its plane.
 - A caption rounds its latitudes to a tenth. Without `--find`, `--from` or `--to` it rounds its day to a hundredth, and the view and the season's name use the exact day.
 - With any of those, each view is of a day that's been rounded to four decimals, even without `--find`. So views that are spread less than 0.0001 day apart can repeat a day, or round up to the span's end.

@@ -2,7 +2,7 @@
 import colors { Color }
 import shading { Rgb, noise, smoothstep, vec2 }
 import vectors
-import ./planet { Planet }
+import ./planet { Latitude, Planet }
 import ./sky { Vector }
 
 // Neighboring bands blend over this many degrees on each side of their edge.
@@ -10,6 +10,7 @@ const blend: F32 = 1.5
 
 data Band { from: F32, to: F32, color: Rgb }
 
+// These bands don't overlap.
 pub type Clouds { base: Rgb, bands: List<Band> }
 
 // The share of each kind of light that a surface of this color gives back.
@@ -17,13 +18,39 @@ pub fn reflectance(color: Color) -> Rgb { shading.srgb(color.rgba >> 8) }
 
 pub fn Clouds.new(world: Planet) -> Clouds {
   // A band that reaches a pole has no edge there.
-  bands = world.bands.map(band => Band {
+  bands = uncovered_bands(world).map(band => Band {
     from: if band.from == -90.0 { -180.0 } else { F32(band.from) },
     to: if band.to == 90.0 { 180.0 } else { F32(band.to) },
     color: reflectance(band.color),
   })
 
   Clouds { base: reflectance(world.color), bands }
+}
+
+// The clouds have this color from here north to the next edge.
+data Edge { latitude: Latitude, color: planet.Paint }
+
+// What's left in sight once each band has covered the earlier ones, from south to north. Neighbors
+// of one color are joined, and what has the planet's own color is left out.
+fn uncovered_bands(world: Planet) -> List<planet.Band> {
+  var edges: List<Edge> = [Edge { latitude: -90.0, color: world.color }]
+  for band in world.bands {
+    first = edges.partition_point(edge => edge.latitude < band.from)
+    beyond = edges.partition_point(edge => edge.latitude <= band.to)
+    north = Edge { latitude: band.to, color: edges[beyond - 1].color }
+    edges.remove_range(first, beyond)
+    edges.insert(first, Edge { latitude: band.from, color: band.color })
+    if band.to < 90.0 { edges.insert(first + 1, north) }
+  }
+
+  edges.dedup_by(edge => edge.color.rgba)
+  var bands = List<planet.Band>()
+  for at, Edge { latitude: from, color } in edges {
+    to = edges.get(at + 1)?.latitude else 90.0
+    if color != world.color { bands.push(planet.Band { from, to, color }) }
+  }
+
+  bands
 }
 
 // Waves and streaks keep the bands from looking painted. A place has the color of a latitude near
@@ -48,7 +75,9 @@ pub fn Clouds.color(self, normal: Vector) -> Rgb {
     if band.from - blend < wavy < band.to + blend {
       cover =
         smoothstep(-blend, blend, wavy - band.from) - smoothstep(-blend, blend, wavy - band.to)
-      color = color.mix(band.color, cover)
+
+      // Each band takes its share from the base, so none of that is left where two bands meet.
+      color += (band.color - @base) * cover
     }
   }
 

@@ -677,6 +677,6 @@ test "a globe that's brown at every latitude has no stripes" with scenarios {
     drawn = globe_picture("{color}\"bands\": [{bands.join(", ")}]")
     middle = "P6\n201 201\n255\n".size + 3 * (99 * 201 + 100)
     expect drawn[middle..middle + 3] == [133, 66, 18]
-    expect drawn == globe_picture("\"bands\": [{band(-90, 90)}]")
+    expect drawn == globe_picture("{color}\"bands\": [{band(-90, 90)}]")
   })
 }

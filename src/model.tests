@@ -26,8 +26,8 @@ pub data Model {
   axis: Vector,
   sun: Vector,
   moons: List<Vector>,
-  right: Vector,  // in the view
-  way: Vector,    // that the viewer looks
+  right: Vector,          // in the view
+  way: Vector,            // that the viewer looks
   ring_glows: List<F64>,  // the share of full sunlight that each ring sends to the viewer
 }
 
