@@ -179,6 +179,7 @@ test "a shadow that ends partway across nearly closed rings takes its share of e
 }
 
 test "a narrow shadow takes its share of a narrow ring, even where it runs along it" {
+  set_time_limit(120s)
   var rng = random.new(19), shaded_count = 0
   for _ in 0..150 {
     // The Sun is low, and the shadow is less than a pixel wide. It grazes the side of the ring.

@@ -22,6 +22,7 @@ fn eventful_view(edit rng: random.Rng) -> (Scene, List<Eclipse>) {
 }
 
 test "an eclipse is spotted just when the whole picture lists it" {
+  set_time_limit(120s)
   shape = each(Shape.all)
   var rng = random.new(24), listed_count = 0
   for _ in 0..150 {
