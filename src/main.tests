@@ -680,3 +680,17 @@ test "a globe that's brown at every latitude has no stripes" with scenarios {
     expect drawn == globe_picture("{color}\"bands\": [{band(-90, 90)}]")
   })
 }
+
+test "the autumn equinox of a year of 365.25 days comes back from its printed day" with scenarios {
+  with_tool(() => {
+    write_file("plain.json", sample.replace("3600", "365.25"))
+    day = printed_days(draw("").stdout)[6]
+    expect draw("--day {day}").stdout == """
+      1. Northern autumn equinox
+        Day 182.625: Sun over the equator
+        Rings: edge-on to the Sun, so dark
+        No eclipse is visible
+
+      """
+  })
+}
