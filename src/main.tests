@@ -694,3 +694,24 @@ test "the autumn equinox of a year of 365.25 days comes back from its printed da
       """
   })
 }
+
+test "any views' printed days draw the same plate again, and print the same list" (seed: u32)
+    with scenarios {
+  var rng = random.new(seed)
+  year = (1.0 + rng.float()).round_to(rng.below(16)) * 10.0.powi(rng.below(10) - 5)
+  (count, day) = (1 + rng.below(4), year * rng.float())
+  world = Planet { ..random_planet(edit rng, model.random_rings(edit rng, [0.5])), year }
+  options = each(
+    "-n {count}",
+    "-n {count} --from {day}",
+    "-d {day} -d {day * 10.0.powi(rng.below(600) - 300)}",
+  )
+  with_tool(() => {
+    write_file("plain.json", json.encode(world))
+    (first, first_plate) = (draw(options), read_file_bytes("p.ppm"))
+    days = printed_days(first.stdout)
+    expect first.exit_code == 0
+    expect draw(days.map(printed => "-d {printed}").join(" ")) == first
+    expect read_file_bytes("p.ppm") == first_plate
+  })
+}
