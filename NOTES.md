@@ -13,7 +13,7 @@ None.
 7. An unshadowed ring never shows a gap or a clump that I didn't give it.
 8. No eclipse that's sought in the span is missed or taken twice before the search stops, however small the moon or grazing the shadow.
 9. A found eclipse is named only when its shadow falls on a visible pixel of its own view, and is passed over only when none of its five moments shows it.
-10. Giving a found view's printed day to `--day`, with the same viewpoint, size, field and choice of `--dome`, draws the same view and lists the same shadows.
+10. Giving any view's printed day to `--day`, with the same viewpoint, size, field and choice of `--dome`, draws the same view, with the same season and shadows.
 11. In a dome picture, every pixel whose center is more than half the size from the picture's center is pure black.
 12. Every other pixel of a dome picture is exactly as in the same day's view on a plate, apart from the plate's lettering.
 13. Two descriptions that give every latitude the same color draw the same globe, to within one level in 255, however their bands are cut up or covered.
@@ -40,8 +40,8 @@ None.
 - By default, a view takes in the rings and the moons that orbit within 2 radii of their edge. A moon that's out of the view still casts shadows in it.
 - Bands get soft edges and slight waves, and rings get fine ringlets. These only change colors, and the clouds don't turn from day to day. Where two bands meet, their own colors blend, and no other.
 - A pole's letter or a moon's name is left out if there's no empty sky for it. The small map of the orbit never follows the Sun, and is seen from at least 25° off its plane.
-- A caption rounds its latitudes to a tenth. Without `--find`, `--from` or `--to` it rounds its day to a hundredth, and the view and the season's name use the exact day.
-- With any of those, each view is of a day that's been rounded to four decimals, even without `--find`. So views that are spread less than 0.0001 day apart can repeat a day, or round up to the span's end.
+- A caption rounds its latitudes to a tenth.
+- Since their days are rounded, views that are spread less than 0.0001 day apart can repeat a day, round up to the span's end, or round past an equinox or a solstice.
 - The plate's font has only ASCII and the degree sign. It leaves accents off, and draws a box for anything else. The printed list has names in full.
 - The plate, or the dome picture, is a PPM whatever it's called, and replaces any file of that name but the planet's own.
 - There are at most 1,000 views, and 100 million pixels in all of them. That takes a minute or two on four cores, and about 1.5 GB. Hundreds of rings, or of moons, take several times as long.

@@ -24,6 +24,8 @@ The last one prints:
 
 `--help` lists the options. With `--azimuth 0 --elevation 0`, any planet's rings are exactly edge-on. The exit code is 1 if `--find` has nothing to show, 2 for a bad planet or option, and 3 if the plate or the list couldn't be written.
 
+Each view is of exactly the day in its caption, so giving that to `--day` draws it again. A day that you give is printed in full. Those of views spread round the year are rounded to four decimals, except at a whole number of quarter years, which stays an exact equinox or solstice.
+
 The default view takes in all of the rings, and draws no dot for a globe that's too small to show. The globe can round to black if the rings reach more than about 25 radii for each pixel of `--size`, which is 12,000 radii by default, or if it's flattened to less than a thirteenth of a pixel. An edge-on view is then empty. `--field` gives a closer view.
 
 ## Finding the moons' eclipses
@@ -45,7 +47,7 @@ That prints:
 
 - An eclipse lasts while some line of sunlight passes through the caster and then the receiver, counting the rings as one sheet. It's cut at the span's ends, and ignored if it's then shorter than 0.001 day.
 - Eclipses are taken in order of printed start, then caster, then receiver, until `--views` of them are shown. Each is tried 5, 3, 7, 1 and 9 tenths of the way through, and is shown at the first moment when your view lists it and no moons overlap. If there's none, it's passed over. If no eclipse is shown, no plate is written.
-- With `--find`, `--from` or `--to`, each view is of exactly the day that's printed, to four decimals. So `--day` draws it again.
+- With `--find`, `--from` or `--to`, every view's day is rounded to four decimals, even at a quarter year.
 
 On four cores, a dozen on either sample take about a second. Passing over a sample's whole year takes a second too, or up to 20 with a very large `--size` or `--field`. It's slowest when the rings are within a millionth of a degree of edge-on, but not exactly so: 6 seconds at the default size, 24 at 1080 and two minutes at 2886.
 

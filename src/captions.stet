@@ -11,8 +11,8 @@ import ./timetable { Event }
 
 pub data Caption { title: Text, facts: List<Text>, eclipses: List<Text> }
 
-// The day of a view, the places to print it to, and any eclipse that it was chosen for.
-pub data Occasion { day: Day, decimals: Int = 2, found: Event? = none }
+// The day of a view, and any eclipse that it was chosen for.
+pub data Occasion { day: Day, found: Event? = none }
 
 // `index` counts the views from 0.
 pub fn Caption.new(
@@ -36,7 +36,7 @@ pub fn Caption.new(
 
   var facts = List<Text>()
   if occasion.found is some(event) { facts.push(describe_event(world, event)) }
-  facts.push(sunlight(world, occasion))
+  facts.push(sunlight(world, occasion.day))
   if not world.rings.is_empty() {
     facts.push(describe_face(rings.face(view.camera.toward_viewer, view.toward_sun)))
   }
@@ -128,15 +128,16 @@ fn season(world: Planet, day: Day) -> Str {
   if is_turning_point { turning_points[quarter % 4] } else { seasons[quarter] }
 }
 
-// Says where the Sun is overhead, and where it doesn't set.
-fn sunlight(world: Planet, occasion: Occasion) -> Text {
-  (sun, day) = (sky.toward_sun(world, occasion.day), number(occasion.day, occasion.decimals))
-  if sky.is_edge_on(sun) { return "Day {day}: Sun over the equator" }
+// Says where the Sun is overhead, and where it doesn't set. The day is printed in full, so that
+// --day draws the same view again.
+fn sunlight(world: Planet, day: Day) -> Text {
+  (sun, date) = (sky.toward_sun(world, day), day.without_exponent())
+  if sky.is_edge_on(sun) { return "Day {date}: Sun over the equator" }
 
   latitude = sun.z.abs().atan2(sun.xy().length()).to_degrees()
   side = if sun.z > 0.0 { "N" } else { "S" }
   overhead = "Sun over {number(latitude, 1)}°{side}"
-  "Day {day}: {overhead}, never sets beyond {number(90.0 - latitude, 1)}°{side}"
+  "Day {date}: {overhead}, never sets beyond {number(90.0 - latitude, 1)}°{side}"
 }
 
 fn number(value: F64, places: Int) -> Text {

@@ -10,11 +10,24 @@ expect season(sideways, 359.9) == "Northern winter"
 expect season(sideways, 360.0.nextafter(0.0)) == "Northern spring equinox"
 expect season(Planet { ..sideways, tilt: each(0.0, 180.0) }, 90.0) == "No seasons"
 
-expect sunlight(sideways, Occasion { day: 180.0 }) == "Day 180: Sun over the equator"
-expect sunlight(sideways, Occasion { day: 90.0 }) == "Day 90: Sun over 82°N, never sets beyond 8°N"
+expect sunlight(sideways, 180.0) == "Day 180: Sun over the equator"
+expect sunlight(sideways, 90.0) == "Day 90: Sun over 82°N, never sets beyond 8°N"
 
-expect sunlight(Planet { ..sideways, tilt: 23.4 }, Occasion { day: 270.0 })
+expect sunlight(Planet { ..sideways, tilt: 23.4 }, 270.0)
   == "Day 270: Sun over 23.4°S, never sets beyond 66.6°S"
+
+test "a day is printed as a plain decimal that reads back the same" (day: Day) {
+  printed = sunlight(sideways, day).trim_prefix("Day ").cut(':').0 + ""
+  expect printed.to_float() == day and printed.chars.all(c => c is '0'..='9' | '.')
+}
+
+test "a view at a quarter of any year is an equinox or a solstice" (digits: u64, scale: u8) {
+  world = Planet { ..sideways, year: (1.0 + F64(digits)) * 10.0.powi(Int(scale % 40) - 25) }
+  (views_per_season, quarter) = (each(1, 3, 7), each(0..4))
+  day = span.days_around_year(world.year, 4 * views_per_season)[quarter * views_per_season]
+  expect season(world, day) == turning_points[quarter]
+  expect sunlight(world, day).ends_with(": Sun over the equator") == (quarter % 2 == 0)
+}
 
 fn listing(world: Planet, day: Day, azimuth: F64, sightings: [Sighting] = []) -> Text {
   view = Scene(world, Viewpoint { azimuth, elevation: 0.0, field: 3.0 }, day)

@@ -149,23 +149,18 @@ fn Options.plan(self, world: Planet) -> Plan {
   claim if succeeds { (result.passed_over is not none) == @find }
 
   within = @span(world) else {
-    days = if @days.is_empty() { sky.days_around_year(world, @view_count()) } else { @days }
+    days = if @days.is_empty() { span.days_around_year(world.year, @view_count()) } else { @days }
     return Plan { days: days.map(day => Occasion { day }) }
   }
 
-  decimals = span.decimals
   if not @find {
-    return Plan { days: within.spread(@view_count()).map(day => Occasion { day, decimals }) }
+    return Plan { days: within.spread(@view_count()).map(day => Occasion { day }) }
   }
 
   observer = Observer { world, viewpoint: @viewpoint(world), side: @size, shape: @shape() }
   findings = observer.find(@sought(world), within, @view_count())
   Plan {
-    days: findings.shown.map(showing => Occasion {
-      day: showing.day,
-      decimals,
-      found: showing.event,
-    }),
+    days: findings.shown.map(showing => Occasion { day: showing.day, found: showing.event }),
     passed_over: findings.passed_over,
   }
 }

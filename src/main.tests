@@ -273,14 +273,15 @@ fn printed_days(list: Str) -> List<Text> {
   list.lines().filter_map(line => "{(try line.strip_prefix("  Day ")).cut(':').0}")
 }
 
-test "a span is a year from day 0 by default, and only its days get four decimals" with scenarios {
+test "a span is a year from day 0 by default, and a day that's given isn't rounded" with scenarios {
   (options, days) = each(
     ("--from 100.12345678 -n 2", "100.1235 280.1235"),
     ("--to 1 -n 3", "0 0.3333 0.6667"),
     ("--from -0 -n 1", "0"),
     ("--from 999640 -n 2", "999640 999820"),
-    ("-d 100.12345678", "100.12"),
-    ("-n 7", "0 51.43 102.86 154.29 205.71 257.14 308.57"),
+    ("-d 100.12345678", "100.12345678"),
+    ("-d -0 -d 1e-7 -d 2.50 -d 1e21", "0 0.0000001 2.5 1000000000000000000000"),
+    ("-n 7", "0 51.4286 102.8571 154.2857 205.7143 257.1429 308.5714"),
   )
   with_tool(() => { expect printed_days(draw(options).stdout).join(" ") == days })
 }
@@ -415,7 +416,7 @@ test "a found view is the one that --day draws for its printed day, with one mor
     list = run_command("{view} --find -n 1 --from {each(0.0, 333.3, 987654.321)}").stdout
     (lines, day, found_plate) = (list.lines(), printed_days(list)[0], read_file_bytes("p.ppm"))
     again = run_command("{view} -d {day}").stdout
-    expect again.lines()[2..] == lines[3..lines.size - 2]
+    expect again.lines() == lines[..1] + lines[2..lines.size - 2]
 
     var panels =
       draw_panels(world, viewpoint, [Occasion { day: day.to_float() else panic("a day") }], 32)
@@ -713,5 +714,61 @@ test "any views' printed days draw the same plate again, and print the same list
     expect first.exit_code == 0
     expect draw(days.map(printed => "-d {printed}").join(" ")) == first
     expect read_file_bytes("p.ppm") == first_plate
+  })
+}
+
+test "days round the year get four decimals, but its quarters are kept in full" with scenarios {
+  with_tool(() => {
+    write_file("p.json", `{"name": "P", "tilt": 25.19, "year": 686.983}`)
+    expect run_command("p.json -o p.ppm --size 64").stdout == """
+      1. Northern spring equinox
+        Day 0: Sun over the equator
+        No eclipse is visible
+
+      2. Northern spring
+        Day 57.2486: Sun over 12.3°N, never sets beyond 77.7°N
+        No eclipse is visible
+
+      3. Northern spring
+        Day 114.4972: Sun over 21.6°N, never sets beyond 68.4°N
+        No eclipse is visible
+
+      4. Northern summer solstice
+        Day 171.74575: Sun over 25.2°N, never sets beyond 64.8°N
+        No eclipse is visible
+
+      5. Northern summer
+        Day 228.9943: Sun over 21.6°N, never sets beyond 68.4°N
+        No eclipse is visible
+
+      6. Northern summer
+        Day 286.2429: Sun over 12.3°N, never sets beyond 77.7°N
+        No eclipse is visible
+
+      7. Northern autumn equinox
+        Day 343.4915: Sun over the equator
+        No eclipse is visible
+
+      8. Northern autumn
+        Day 400.7401: Sun over 12.3°S, never sets beyond 77.7°S
+        No eclipse is visible
+
+      9. Northern autumn
+        Day 457.9887: Sun over 21.6°S, never sets beyond 68.4°S
+        No eclipse is visible
+
+      10. Northern winter solstice
+        Day 515.23725: Sun over 25.2°S, never sets beyond 64.8°S
+        No eclipse is visible
+
+      11. Northern winter
+        Day 572.4858: Sun over 21.6°S, never sets beyond 68.4°S
+        No eclipse is visible
+
+      12. Northern winter
+        Day 629.7344: Sun over 12.3°S, never sets beyond 77.7°S
+        No eclipse is visible
+
+      """
   })
 }

@@ -10,6 +10,7 @@ import ./model {
 import ./planet { Moon, Planet, Ring }
 import ./sky
 import ./solids { Body }
+import ./span
 
 const upright = Planet { name: "P", tilt: 0.0, year: 360.0 }
 
@@ -372,7 +373,7 @@ test "from the Sun, rounding at an outline makes no eclipse" {
   })
 
   viewpoint = Viewpoint { azimuth: 0.0, elevation: 0.0, follows_sun: true, field: 1.625 }
-  for day in sky.days_around_year(world, 12) {
+  for day in span.days_around_year(world.year, 12) {
     expect render(Scene(world, viewpoint, day), 25).listed() == only([])
   }
 }

@@ -57,8 +57,3 @@ pub fn is_edge_on(direction: Vector) -> Bool { direction.z.abs() < 1e-12 }
 
 // Whether two unit directions are the same, with that allowance.
 pub fn is_same_way(one: Vector, other: Vector) -> Bool { (one - other).length() < 1e-12 }
-
-// The days of `count` views that are evenly spread over the year.
-pub fn days_around_year(world: Planet, count: Size) -> List<Day> {
-  List.filled_by(count, index => world.year * (F64(index) / F64(count)))
-}

@@ -22,5 +22,3 @@ test "an inclined moon crosses the equator at its node, going north" {
   expect is_near(moon_position(moon, 0.0), vec3(0.0, 2.0, 0.0))
   expect is_near(moon_position(moon, 1.0), vec3(-(3.0.sqrt()), 0.0, 1.0))
 }
-
-expect days_around_year(tilted(0.0), 4) == [0.0, 90.0, 180.0, 270.0]

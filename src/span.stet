@@ -1,9 +1,10 @@
-// The days from --from to --to.
+// The days from --from to --to, or else round the year.
+import ./planet { Days }
 import ./sky { Day }
 
 pub const last_day = 1_000_000
 
-// The days in a span are printed to this many places.
+// The days that the program chooses are rounded to this many places.
 pub const decimals = 4
 
 pub data Span { start: Day, end: Day }
@@ -23,7 +24,28 @@ pub fn Span.spread(self, count: Size) -> List<Day> {
   List.filled_by(count, index => @moment(index, count))
 }
 
+// The days of `count` views that are evenly spread over a year. An equinox or a solstice isn't
+// rounded, since it would no longer be one.
+pub fn days_around_year(year: Days, count: Size) -> List<Day> {
+  List.filled_by(count, index => {
+    if 4 * index % count == 0 { return quarter_day(year, 4 * index / count) }
+
+    Span { start: 0.0, end: year }.moment(index, count)
+  })
+}
+
+// This multiplies the year's decimal digits, because 686.983 * 0.75 gives 515.2372499999999.
+fn quarter_day(year: Days, quarters: Int) -> Day {
+  require 0 <= quarters < 4
+
+  (digits, exponent) = year.decimal_digits() else panic("a year is finite")
+  F64.from_decimal(digits * 25 * quarters, exponent - 2)
+}
+
 expect Span { start: 9.19, end: 9.29 }.spread(3) == [9.19, 9.2233, 9.2567]
+expect days_around_year(360.0, 4) == [0.0, 90.0, 180.0, 270.0]
+expect days_around_year(686.983, 4) == [0.0, 171.74575, 343.4915, 515.23725]
+expect days_around_year(0.00007, 6) == [0.0, 0.0, 0.0, 0.000035, 0.0, 0.0001]
 
 test "a rounded day is the nearest one that can be printed" (whole: u32, part: u32) {
   day = F64(whole % last_day) + F64(part) / 4294967296.0

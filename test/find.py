@@ -14,8 +14,8 @@ def run(sample, *options):
 
 
 def views(listing):
-    """Leaves out what --day prints differently."""
-    return re.sub(r"  Found: .*\n|Day [\d.]+|\nShown: .*\n", "", listing)
+    """Leaves out what --day doesn't print."""
+    return re.sub(r"  Found: .*\n|\nShown: .*\n", "", listing)
 
 
 for sample, eclipse_count in [("saturn.json", 827), ("sideways.json", 6966)]:
