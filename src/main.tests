@@ -772,3 +772,46 @@ test "days round the year get four decimals, but its quarters are kept in full" 
       """
   })
 }
+
+test "just after an equinox, the Sun is almost over the equator" with scenarios {
+  with_tool(() => {
+    write_file("p.json", `{"name": "P", "year": 365.25, ` + thin_ring + "}")
+    expect run_command("p.json -o p.ppm --day 182.625 --day 182.63").stdout == """
+      1. Northern autumn equinox
+        Day 182.625: Sun over the equator
+        Rings: edge-on to the Sun, so dark
+        No eclipse is visible
+
+      2. Northern autumn
+        Day 182.63: Sun almost over the equator
+        Rings: unlit face
+        * Shadow of the globe on the rings (1,195 pixels)
+
+      """
+
+    expect listing(far.replace(`"tilt": 0`, `"tilt": 30`), "--find --dome --size 120") == """
+      1. Northern spring
+        Found: Far on the globe, day 0 to 0.0644
+        Day 0.0322: Sun almost over the equator
+        * Shadow of Far on the globe (88 pixels)
+
+      Shown: 1. Passed over: 0.
+
+      """
+  })
+}
+
+test "the Sun's latitude is given once it rounds to a tenth of a degree" with scenarios {
+  days = "--day 0.001 --day 0.099 --day 0.101 --day 359.95 --day 12.3456780"
+  expected = [
+    "1. Northern spring\n  Day 0.001: Sun almost over the equator",
+    "2. Northern spring\n  Day 0.099: Sun almost over the equator",
+    "3. Northern spring\n  Day 0.101: Sun over 0.1°N, never sets beyond 89.9°N",
+    "4. Northern winter\n  Day 359.95: Sun almost over the equator",
+    "5. Northern spring\n  Day 12.345678: Sun over 6.1°N, never sets beyond 83.9°N",
+  ]
+  with_tool(() => {
+    expect listing(`"tilt": 30`, "{days} --size 64")
+      == expected.map(view => "{view}\n  No eclipse is visible\n").join("\n")
+  })
+}
