@@ -1,3 +1,4 @@
+import random
 import ./planet { Moon, Ring }
 
 const sideways = Planet { name: "P", tilt: 98.0, year: 360.0 }
@@ -27,6 +28,30 @@ test "a view at a quarter of any year is an equinox or a solstice" (digits: u64,
   day = span.days_around_year(world.year, 4 * views_per_season)[quarter * views_per_season]
   expect season(world, day) == turning_points[quarter]
   expect sunlight(world, day).ends_with(": Sun over the equator") == (quarter % 2 == 0)
+}
+
+test "a caption gives two latitudes that make sense, or says that the Sun is by the equator" (
+  seed: u32,
+) {
+  // At a solstice the Sun's latitude is the tilt, so some of these are on the edge of rounding.
+  var rng = random.new(seed)
+  lean = each(90.0 * rng.float() * 0.1.powi(rng.below(8)), 0.05 + 1e-15 * F64(rng.below(41) - 20))
+  world = Planet { ..sideways, tilt: each(lean, 180.0 - lean) }
+  day = each(90.0, 270.0, 360.0 * rng.float())
+  overhead = (lean.to_radians().sin() * day.to_radians().sin()).asin().to_degrees()
+  side = if overhead > 0.0 { "°N" } else { "°S" }
+  match sunlight(world, day).words().list()[2..] {
+    ["Sun", "over", "the", "equator"] => { expect overhead.abs() < 1e-10 }
+    ["Sun", "almost", "over", "the", "equator"] => { expect 1e-11 < overhead.abs() < 0.050001 }
+    ["Sun", "over", first, "never", "sets", "beyond", second] => {
+      tropic = first.trim_suffix("{side},").to_float() else panic("a latitude")
+      polar = second.trim_suffix(side).to_float() else panic("a latitude")
+      expect tropic > 0.0 and polar < 90.0
+      expect tropic.is_near(overhead.abs(), 0.050001)
+      expect polar.is_near(90.0 - overhead.abs(), 0.050001)
+    }
+    else => panic("a caption has no other wording")
+  }
 }
 
 fn listing(world: Planet, day: Day, azimuth: F64, sightings: [Sighting] = []) -> Text {
