@@ -40,7 +40,7 @@ None.
 - By default, a view takes in the rings and the moons that orbit within 2 radii of their edge. A moon that's out of the view still casts shadows in it.
 - Bands get soft edges and slight waves, and rings get fine ringlets. These only change colors, and the clouds don't turn from day to day. Where two bands meet, their own colors blend, and no other.
 - A pole's letter or a moon's name is left out if there's no empty sky for it. The small map of the orbit never follows the Sun, and is seen from at least 25° off its plane.
-- A caption rounds its latitudes to a tenth.
+- A caption rounds its latitudes to a tenth. Where that would put the Sun over 0° or say "beyond 90°", it says just "Sun almost over the equator". At an exact equinox, and all year at a tilt of 0 or 180, it says "Sun over the equator".
 - Since their days are rounded, views that are spread less than 0.0001 day apart can repeat a day, round up to the span's end, or round past an equinox or a solstice.
 - The plate's font has only ASCII and the degree sign. It leaves accents off, and draws a box for anything else. The printed list has names in full.
 - The plate, or the dome picture, is a PPM whatever it's called, and replaces any file of that name but the planet's own.

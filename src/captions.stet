@@ -135,9 +135,11 @@ fn sunlight(world: Planet, day: Day) -> Text {
   if sky.is_edge_on(sun) { return "Day {date}: Sun over the equator" }
 
   latitude = sun.z.abs().atan2(sun.xy().length()).to_degrees()
+  (overhead, polar) = (number(latitude, 1), number(90.0 - latitude, 1))
+  if overhead == "0" or polar == "90" { return "Day {date}: Sun almost over the equator" }
+
   side = if sun.z > 0.0 { "N" } else { "S" }
-  overhead = "Sun over {number(latitude, 1)}°{side}"
-  "Day {date}: {overhead}, never sets beyond {number(90.0 - latitude, 1)}°{side}"
+  "Day {date}: Sun over {overhead}°{side}, never sets beyond {polar}°{side}"
 }
 
 fn number(value: F64, places: Int) -> Text {
