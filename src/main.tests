@@ -815,3 +815,16 @@ test "the Sun's latitude is given once it rounds to a tenth of a degree" with sc
       == expected.map(view => "{view}\n  No eclipse is visible\n").join("\n")
   })
 }
+
+fn write_upright_planet(moons: Str) {
+  write_file("p.json", `{"name": "P", "tilt": 0, "year": 100, "moons": [` + moons + "]}")
+}
+
+test "a moon that touches the globe is refused" with scenarios {
+  place = each(`"radius": 0.15, "orbit": 1.15`, `"radius": 0.1, "orbit": 1.1`)
+  with_tool(() => {
+    write_upright_planet(`{"name": "M", "period": 1, ` + place + "}")
+    result = run_command("p.json -o p.ppm --dome --size 120")
+    expect_refusal(result, "its orbit must clear the planet")
+  })
+}
