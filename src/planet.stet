@@ -61,9 +61,9 @@ pub Planet is Json
 
 // What the checks on these types guarantee of any planet that was accepted.
 pub proof fn can_exist(world: Planet) {
-  // No ring or moon is inside the globe.
+  // No ring is inside the globe, and every moon is clear of it by far more than any rounding.
   claim every ring in world.rings { 1.0 <= ring.inner < ring.outer }
-  claim every moon in world.moons { moon.orbit - moon.radius >= 1.0 }
+  claim every moon in world.moons { moon.orbit - moon.radius > 1.0 + 0.999e-9 }
 
   // No two rings overlap.
   claim every at, ring in world.rings {

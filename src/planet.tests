@@ -1,3 +1,5 @@
+import random
+
 fn with_fields(fields: Str) -> Text { `{"name": "P", "tilt": 98, "year": 360, ` + fields + "}" }
 
 fn refusal(source: Str) -> Text {
@@ -69,4 +71,14 @@ test "a value that's just out of range is refused, by the name of its field" {
   )
   expect refusal(complete) == "accepted"
   expect refusal(complete.replace("\"{field}\": {good}", "\"{field}\": {bad}")).contains(field)
+}
+
+test "a moon of any size is accepted just when its gap is at least a billionth" (seed: u32) {
+  // These count steps of 1e-15 radii, so that the file has the exact decimals.
+  (whole, billionth) = (10.pow(15), 10.pow(6))
+  var rng = random.new(seed)
+  (radius, gap) = (1 + rng.below(whole), each(0, billionth) + each(-1, 0, 1))
+  place = "\"radius\": {radius}e-15, \"orbit\": {whole + radius + gap}e-15"
+  verdict = refusal(with_fields(`"moons": [{"name": "M", "period": 1, ` + place + "}]"))
+  expect verdict.ends_with(if gap < billionth { "must clear the planet" } else { "accepted" })
 }
