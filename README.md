@@ -73,7 +73,7 @@ A planet is a JSON file, like those in planets/. Lengths are in the planet's equ
 | `color` | Its clouds, where there's no band |
 | `bands` | Each has latitudes **`from`** and **`to`**, and a **`color`**. A later one covers an earlier one |
 | `rings` | Each has an **`inner`** and an **`outer`** radius, an **`opacity`** from 0 to 1 as seen face-on, and a `color`. They can't overlap |
-| `moons` | Each has a **`name`**, a **`radius`**, the radius of its **`orbit`**, a **`period`** and a `color`. Its orbit may have an `inclination` to the equator, and a `node`, where it crosses going north, counted from the Sun's direction on day 0. `phase` is how far past the node it is on day 0. Two moons can't overlap on a day that's shown, though they may on others, and may pass through rings. None can be named "the globe" or "the rings" |
+| `moons` | Each has a **`name`**, a **`radius`**, the radius of its **`orbit`**, a **`period`** and a `color`. Its orbit may have an `inclination` to the equator, and a `node`, where it crosses going north, counted from the Sun's direction on day 0. `phase` is how far past the node it is on day 0. A moon can't touch the globe: `orbit` less `radius` must be at least 1.000000001, which leaves a gap of a billionth of the planet's radius. Two moons can't overlap on a day that's shown, though they may on others, and may pass through rings. None can be named "the globe" or "the rings" |
 
 ## How sure it is
 The proofs are about runs that finish, and they don't reach the geometry or the amounts of light. Those are tested against a separate model, in src/model.tests, on drawn planets, days and viewpoints. It shares only the patterns of the clouds and the ringlets with the program.

@@ -32,6 +32,10 @@ pub type MoonName = Name
   where it != "the globe" and it != "the rings",
     "a moon can't be named \"the globe\" or \"the rings\""
 
+// A moon that comes any nearer to the globe touches it. The allowance is for rounding, so that a
+// gap of just a billionth is enough for a moon of any size.
+const least_gap = 1e-9 - 5e-16
+
 pub data Moon {
   name: MoonName,
   radius: MoonRadius,
@@ -41,7 +45,7 @@ pub data Moon {
   inclination: Tilt = 0.0,  // of its orbit to the equator
   node: Angle = 0.0,  // where it crosses the equator going north, from the Sun's place on day 0
   color: Paint = colors.rgb(200, 196, 190),
-} where orbit - radius >= 1.0, "its orbit must clear the planet"
+} where orbit - 1.0 - radius >= least_gap, "its orbit must clear the planet"
 
 pub type Rings = List<Ring> where are_apart(it), "can't overlap"
 pub type Moons = List<Moon> where have_own_names(it), "must have different names"
