@@ -828,3 +828,27 @@ test "a moon that touches the globe is refused" with scenarios {
     expect_refusal(result, "its orbit must clear the planet")
   })
 }
+
+test "a search is refused if any moon goes round a million times a day" with scenarios {
+  fast = `{"name": "M", "radius": 0.1, "orbit": 2, "period": 1e-06}`
+  slow = `{"name": "Slow", "radius": 0.1, "orbit": 3, "period": 9}`
+  (moons, options) = each(("{fast}", each("", "--dome")), ("{slow}, {fast}", "--of Slow"))
+  with_tool(() => {
+    write_upright_planet(moons)
+    expect run_command("p.json -o p.ppm --find --to 1 {options}") == CommandResult {
+      exit_code: 2,
+      stderr: "seasons: p.json: the moon M has a `period` of 0.000001 day, "
+        + "but --find needs at least 0.001\n",
+    }
+
+    expect read_file_bytes("p.ppm") is none
+  })
+}
+
+test "without --find, a very fast moon that's just clear of the globe is drawn" with scenarios {
+  with_tool(() => {
+    write_upright_planet(`{"name": "M", "radius": 0.15, "orbit": 1.150001, "period": 1e-06}`)
+    expect run_command("p.json -o p.ppm --dome --size 120 {each("", "--to 1")}").stdout
+      == "1. No seasons\n  Day 0: Sun over the equator\n  * Shadow of M on the globe (58 pixels)\n"
+  })
+}
