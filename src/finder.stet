@@ -34,6 +34,7 @@ spec fn Observer.confirms(self, showing: Showing) -> Bool {
 // Takes the span's eclipses in order, until `wanted` of them have been shown.
 pub fn Observer.find(self, sought: [Eclipse], days: Span, wanted: Size) -> Findings {
   require wanted > 0
+  proved require timetable.can_time(@world)
 
   claim result.shown.size <= wanted
   claim every showing in result.shown { @confirms(showing) }

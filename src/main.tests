@@ -852,3 +852,27 @@ test "without --find, a very fast moon that's just clear of the globe is drawn" 
       == "1. No seasons\n  Day 0: Sun over the equator\n  * Shadow of M on the globe (58 pixels)\n"
   })
 }
+
+test "whatever its period, a moon's eclipse is found only if it lasts as long as is said"
+    with scenarios {
+  period = F64.from_decimal(each(1000, 3700, 9999), each(-11..=-3))
+  with_tool(() => {
+    write_upright_planet(`{"name": "M", "radius": 0.3, "orbit": 2, "period": ` + "{period}}")
+    world = planet.parse(read_file("p.json") else panic("it was just written"))
+    result = run_command("p.json -o p.ppm -s 16 --find --of M --to 0.02 -n 3")
+    found = result.stdout.lines().filter_map(line => line.strip_prefix("  Found: M on the globe, "))
+    for days in found {
+      [start, end] = days.words().filter_map(word => word.to_float()) else panic("two days")
+      for step in 0..=31 {
+        // The printed ends are rounded, so this keeps just inside them.
+        day = start + 0.0001 + (end - start - 0.0002) * F64(step) / 31.0
+        seen = Model(world, Viewpoint { azimuth: 0.0, elevation: 0.0, field: 3.0 }, day)
+        expect seen.clearance(Eclipse { caster: :moon(0), receiver: :globe }) < 0.0
+      }
+    }
+
+    // An eclipse takes 23% of this orbit, and is ignored if that's under a thousandth of a day.
+    expect result.exit_code == if period < 0.001 { 2 } else if period < 0.004 { 1 } else { 0 }
+    expect found.is_empty() == (result.exit_code != 0)
+  })
+}

@@ -15,6 +15,13 @@ const shortest_eclipse = 0.001 - 2e-10
 const min_step_between = 0.0009
 const min_step_during = 1e-6
 
+// Those steps could pass over most of a faster moon's orbit, and join its eclipses into one.
+pub const shortest_period = 0.001
+
+pub spec fn can_time(world: Planet) -> Bool {
+  every moon in world.moons { moon.period >= shortest_period }
+}
+
 // One eclipse, from its start to its end.
 pub data Event { eclipse: Eclipse, days: Span }
 
@@ -38,6 +45,8 @@ pub type Timetable { watches: List<Watch> }
 
 // Events whose printed starts are the same will be in the order of `sought`.
 pub fn Timetable.new(world: Planet, sought: [Eclipse], days: Span) -> Timetable {
+  proved require can_time(world)
+
   Timetable {
     watches: sought.map(eclipse => Watch { world, eclipse, day: days.start, end: days.end }),
   }
