@@ -47,6 +47,7 @@ That prints:
 
 - An eclipse lasts while some line of sunlight passes through the caster and then the receiver, counting the rings as one sheet. It's cut at the span's ends, and ignored if it's then shorter than 0.001 day.
 - Eclipses are taken in order of printed start, then caster, then receiver, until `--views` of them are shown. Each is tried 5, 3, 7, 1 and 9 tenths of the way through, and is shown at the first moment when your view lists it and no moons overlap. If there's none, it's passed over. If no eclipse is shown, no plate is written.
+- `--find` refuses a planet that has any moon whose `period` is under 0.001 day, whatever `--of` and `--on` say. Without `--find`, it's drawn.
 - With `--find`, `--from` or `--to`, every view's day is rounded to four decimals, even at a quarter year.
 
 On four cores, a dozen on either sample take about a second. Passing over a sample's whole year takes a second too, or up to 20 with a very large `--size` or `--field`. It's slowest when the rings are within a millionth of a degree of edge-on, but not exactly so: 6 seconds at the default size, 24 at 1080 and two minutes at 2886.

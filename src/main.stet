@@ -157,8 +157,10 @@ fn Options.plan(self, world: Planet) -> Plan {
     return Plan { days: within.spread(@view_count()).map(day => Occasion { day }) }
   }
 
+  sought = @sought(world)
+  check_periods(@planet, world)
   observer = Observer { world, viewpoint: @viewpoint(world), side: @size, shape: @shape() }
-  findings = observer.find(@sought(world), within, @view_count())
+  findings = observer.find(sought, within, @view_count())
   Plan {
     days: findings.shown.map(showing => Occasion { day: showing.day, found: showing.event }),
     passed_over: findings.passed_over,
@@ -171,6 +173,17 @@ type Failure = none_shown | bad_input(Text) | write_failed(Text)
 fn read_planet(file: cli.File) -> Planet {
   source = io.read(file.path()) catch e { fail Failure.bad_input("{e}") }
   planet.parse(source) catch e { fail Failure.bad_input("{file}: {e}") }
+}
+
+// A search is refused for any moon that's too fast, even one that --of and --on leave out.
+fn check_periods(file: cli.File, world: Planet) {
+  claim succeeds == every moon in world.moons { moon.period >= 0.001 }
+
+  fast = world.moons.first_where(moon => moon.period < timetable.shortest_period) else return
+  fail Failure.bad_input(
+    "{file}: the moon {fast.name} has a `period` of {fast.period.without_exponent()} day, "
+      + "but --find needs at least {timetable.shortest_period}"
+  )
 }
 
 // Real moons can have orbits that cross, so only the days that are shown count.
