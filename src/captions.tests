@@ -37,7 +37,7 @@ test "a caption gives two latitudes that make sense, or says that the Sun is by 
   var rng = random.new(seed)
   lean = each(90.0 * rng.float() * 0.1.powi(rng.below(8)), 0.05 + 1e-15 * F64(rng.below(41) - 20))
   world = Planet { ..sideways, tilt: each(lean, 180.0 - lean) }
-  day = each(90.0, 270.0, 360.0 * rng.float())
+  day = each(90.0, 180.0, 270.0, 360.0 * rng.float())
   overhead = (lean.to_radians().sin() * day.to_radians().sin()).asin().to_degrees()
   side = if overhead > 0.0 { "°N" } else { "°S" }
   match sunlight(world, day).words().list()[2..] {
