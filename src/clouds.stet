@@ -30,11 +30,23 @@ pub fn Clouds.new(world: Planet) -> Clouds {
 // The clouds have this color from here north to the next edge.
 data Edge { latitude: Latitude, color: planet.Paint }
 
+spec fn go_north(edges: [Edge]) -> Bool {
+  every at, edge in edges {
+    edge.latitude < 90.0 and every south in 0..at { edges[south].latitude < edge.latitude }
+  }
+}
+
 // What's left in sight once each band has covered the earlier ones, from south to north. Neighbors
 // of one color are joined, and what has the planet's own color is left out.
 fn uncovered_bands(world: Planet) -> List<planet.Band> {
+  // No latitude is in two of them.
+  claim every at in 1..result.size { result[at - 1].to <= result[at].from }
+
   var edges: List<Edge> = [Edge { latitude: -90.0, color: world.color }]
   for band in world.bands {
+    invariant edges.size > 0 and edges[0].latitude == -90.0
+    invariant go_north(edges)
+
     first = edges.partition_point(edge => edge.latitude < band.from)
     beyond = edges.partition_point(edge => edge.latitude <= band.to)
     north = Edge { latitude: band.to, color: edges[beyond - 1].color }
@@ -46,6 +58,11 @@ fn uncovered_bands(world: Planet) -> List<planet.Band> {
   edges.dedup_by(edge => edge.color.rgba)
   var bands = List<planet.Band>()
   for at, Edge { latitude: from, color } in edges {
+    invariant every index in 1..bands.size { bands[index - 1].to <= bands[index].from }
+    invariant if at < edges.size {
+      every band in bands { band.to <= edges[at].latitude }
+    }
+
     to = edges.get(at + 1)?.latitude else 90.0
     if color != world.color { bands.push(planet.Band { from, to, color }) }
   }
