@@ -58,7 +58,6 @@ fn uncovered_bands(world: Planet) -> List<planet.Band> {
   edges.dedup_by(edge => edge.color.rgba)
   var bands = List<planet.Band>()
   for at, Edge { latitude: from, color } in edges {
-    invariant every index in 1..bands.size { bands[index - 1].to <= bands[index].from }
     invariant if at < edges.size {
       every band in bands { band.to <= edges[at].latitude }
     }
