@@ -1,7 +1,7 @@
 # Notes
 
 ## Open questions about the spec
-None.
+- Should `--find` refuse a very short `year`, as it does a very short `period`? A year of 0.000001 day sends the Sun round once in each of the search's shortest steps, so even a slow moon gets "Found: M on the globe, day 0 to 1". It isn't refused, since no such limit was asked for.
 
 ## Rules that must always hold
 1. The axis points the same way in space all year.
@@ -35,10 +35,11 @@ None.
 - At a tilt of 0 or 180, `--find` counts no eclipses of or by the rings, not even as passed over. A ring of opacity 0 is part of the sheet that it times.
 - A dome picture's corners can't be seen, so rules 2 and 9 apply to its circle alone. Its caption counts only the pixels in the circle, and leaves out a shadow that's wholly outside it. So `--find` may choose a later moment than it would for a plate, or pass the eclipse over.
 - With `--dome`, asking for several views is refused in words that name `--dome`, even if it's more than 1,000 or the options clash in another way too. `--views 1` still can't go with `--day`.
+- When `--find` refuses a moon that's too fast, it names the first such moon and its `period`. A bad span, `--of` or `--on` is reported before that.
 - No moon can be named exactly "the globe" or "the rings". `--of` and `--on` match names exactly too, so "The Globe" is a moon.
 - The north pole is the one that the tilt is measured to, even past 90°. A moon with an inclination over 90° goes round backward.
 - By default, a view takes in the rings and the moons that orbit within 2 radii of their edge. A moon that's out of the view still casts shadows in it.
-- Bands get soft edges and slight waves, and rings get fine ringlets. These only change colors, and the clouds don't turn from day to day. Where two bands meet, their own colors blend, and no other.
+- Bands get soft edges and slight waves, and rings get fine ringlets. These only change colors, and the clouds don't turn from day to day.
 - A pole's letter or a moon's name is left out if there's no empty sky for it. The small map of the orbit never follows the Sun, and is seen from at least 25° off its plane.
 - A caption rounds its latitudes to a tenth. Where that would put the Sun over 0° or say "beyond 90°", it says just "Sun almost over the equator". At an exact equinox, and all year at a tilt of 0 or 180, it says "Sun over the equator".
 - Since their days are rounded, views that are spread less than 0.0001 day apart can repeat a day, round up to the span's end, or round past an equinox or a solstice.

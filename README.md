@@ -47,10 +47,11 @@ That prints:
 
 - An eclipse lasts while some line of sunlight passes through the caster and then the receiver, counting the rings as one sheet. It's cut at the span's ends, and ignored if it's then shorter than 0.001 day.
 - Eclipses are taken in order of printed start, then caster, then receiver, until `--views` of them are shown. Each is tried 5, 3, 7, 1 and 9 tenths of the way through, and is shown at the first moment when your view lists it and no moons overlap. If there's none, it's passed over. If no eclipse is shown, no plate is written.
+- `--find` may choose a shadow that changes just one pixel by one level. The caption gives its size.
 - `--find` refuses a planet that has any moon whose `period` is under 0.001 day, whatever `--of` and `--on` say. Without `--find`, it's drawn.
 - With `--find`, `--from` or `--to`, every view's day is rounded to four decimals, even at a quarter year.
 
-On four cores, a dozen on either sample take about a second. Passing over a sample's whole year takes a second too, or up to 20 with a very large `--size` or `--field`. It's slowest when the rings are within a millionth of a degree of edge-on, but not exactly so: 6 seconds at the default size, 24 at 1080 and two minutes at 2886.
+On four cores, a dozen on either sample take about a second. Passing over a sample's whole year takes a second too, or up to 20 with a very large `--size` or `--field`. A search may take minutes when the rings are within a millionth of a degree of edge-on, but not exactly so: 6 seconds at the default size, 24 at 1080 and two minutes at 2886.
 
 ## One round picture for a dome
 `--dome` saves one view alone, exactly `--size` pixels wide and high, as a circle that touches all four sides. It has black corners, a sharp rim and no lettering. The caption is printed as usual.
@@ -72,18 +73,26 @@ A planet is a JSON file, like those in planets/. Lengths are in the planet's equ
 | **`tilt`** | The angle of its axis, from 0 (upright) through 90 (on its side) to 180 |
 | `flattening` | How much shorter it is through the poles, from 0 to less than 1 |
 | `color` | Its clouds, where there's no band |
-| `bands` | Each has latitudes **`from`** and **`to`**, and a **`color`**. A later one covers an earlier one |
+| `bands` | Each has latitudes **`from`** and **`to`**, and a **`color`**. A later one covers an earlier one. Their edges are soft and wavy, and where two meet, their own colors blend |
 | `rings` | Each has an **`inner`** and an **`outer`** radius, an **`opacity`** from 0 to 1 as seen face-on, and a `color`. They can't overlap |
-| `moons` | Each has a **`name`**, a **`radius`**, the radius of its **`orbit`**, a **`period`** and a `color`. Its orbit may have an `inclination` to the equator, and a `node`, where it crosses going north, counted from the Sun's direction on day 0. `phase` is how far past the node it is on day 0. A moon can't touch the globe: `orbit` less `radius` must be at least 1.000000001, which leaves a gap of a billionth of the planet's radius. Two moons can't overlap on a day that's shown, though they may on others, and may pass through rings. None can be named "the globe" or "the rings" |
+| `moons` | Each has a **`name`**, a **`radius`**, the radius of its **`orbit`**, a **`period`** and a `color`. Its orbit may have an `inclination` to the equator, and a `node`, where it crosses going north, counted from the Sun's direction on day 0. `phase` is how far past the node it is on day 0. A moon can't touch the globe: `orbit` less `radius` must be at least 1.000000001, which leaves a gap of a billionth of the planet's radius. Two moons can't overlap on a day that's shown, though they may on others, and may pass through rings. None can be named "the globe" or "the rings". Moons whose names are the same, or differ only in case, are refused |
 
 ## How sure it is
-The proofs are about runs that finish, and they don't reach the geometry or the amounts of light. Those are tested against a separate model, in src/model.tests, on drawn planets, days and viewpoints. It shares only the patterns of the clouds and the ringlets with the program.
+The proofs are about runs that finish, and they don't reach the geometry or the amounts of light. Those are tested against a separate model, in src/model.tests, on drawn planets, days and viewpoints. It shares only the clouds' waves and streaks, and the ringlets, with the program.
 
 A pixel *counts toward* an eclipse when the program finds that the shadow shows there. Those are the pixels that a caption counts. Where a rule is proved of one *step*, it's only tested that the rest of the program gives that step the right things and keeps its answer.
 
 **The axis**
 - Proved: a viewer who is fixed in space has exactly the same line of sight, scale, globe, bands and rings on every day, and the same places for N and S. The axis on the small map doesn't depend on the day, even with `--follow-sun`.
 - Only tested: that the axis has the tilt that was asked for, that it stays put in the views with `--follow-sun`, and that the pixels, the letters and the map are drawn where the model has them.
+
+**The clouds**
+- Proved: the step that lets later bands cover earlier ones leaves no two that overlap.
+- Only tested: each place blends the colors that were given to the latitudes near it, and no other. Two descriptions that give every latitude the same color draw the same globe, to within one level.
+
+**A caption's day and Sun**
+- Only tested: that a printed day reads back as the day that was drawn, so that `--day` gives the same view, season and shadows, and that a view at a quarter of the year is an equinox or a solstice.
+- Only tested: the latitudes are right to a tenth, and a caption never puts the Sun over 0° or says "beyond 90°".
 
 **The list of eclipses**
 - Proved: a view's eclipses are just those that a pixel of its picture counts toward, each once and with the right number of pixels.
@@ -96,8 +105,8 @@ A pixel *counts toward* an eclipse when the program finds that the shadow shows 
 - Proved: a view is named for an eclipse only if a pixel of its own picture counts toward that eclipse, so that it's listed there too. The name goes right under the title. The step that searches shows no more than it was asked for, and uses no day on which it finds that moons overlap.
 - Proved: the step that chooses an eclipse's moment tries the five in order, and takes the first that passes its check. That check traces only the pixels where the shadow could be. It's only tested that the five days are right, that the check misses nothing that the whole picture lists, and that the count of those passed over is right.
 - Proved: the step that times one body's eclipses of another only moves forward, so each starts no earlier than the last one ended.
-- Only tested: that no eclipse is missed, split or taken twice, their order, and `--of` and `--on`. Starts and ends are checked against the model to a millionth of a day, and the search against one in even steps. That includes tiny moons, grazing shadows, and moons that pass through the rings or each other. A break of less than a millionth of a day in an eclipse may go unnoticed.
-- Only tested: that a printed day reads back as the day that was drawn, so that `--day` gives the same view and shadows.
+- Proved: no planet is searched that has a moon whose period is under 0.001 day, and the step that checks the periods refuses no other.
+- Only tested: that no eclipse is missed, split or taken twice, their order, and `--of` and `--on`. Starts and ends are checked against the model to a millionth of a day, and the search against one in even steps. That includes tiny moons, grazing shadows, and moons that pass through the rings or each other. A break of less than a millionth of a day in an eclipse may go unnoticed, so a year of about that length or less can have many eclipses found as one.
 
 **The dome picture**
 - Proved: the file that's saved is a PPM of one view, `--size` pixels wide and high, and has nothing else. Every pixel whose center is more than half the size from the picture's center is pure black. Every other is the same as in the square view that a plate is made from.
@@ -118,6 +127,6 @@ A pixel *counts toward* an eclipse when the program finds that the shadow shows 
 - Only tested: a ring that's narrower than a pixel gives each pixel the light of the part that's in it, at any opening, to within one level and a tenth of the ring's light nearby. Narrow rings and their shadows are even lines across the globe too.
 
 **Your planet and your files**
-- Checked at run time: the planet and the options, as they're read. It's proved that those checks let through no ring or moon that's inside the globe, and no rings that overlap. The other limits, that moons which overlap in a view are refused, the reasons that are given, and that a good planet is accepted are only tested.
+- Checked at run time: the planet and the options, as they're read. It's proved that those checks let through no ring that's inside the globe, no moon that's inside it or touches it, and no rings that overlap. That a moon's least gap is just a billionth, the other limits, that moons which overlap in a view are refused, the reasons that are given, and that a good planet is accepted are only tested.
 - Proved: a run changes no file except by one save of `--out`, after finding that it isn't the planet's file. A run that's refused or has nothing to show saves nothing, and one that succeeds has saved its plate or dome picture.
 - Only tested: that a crash, a power cut or a failing disk during that save leaves the old plate or the new one.
