@@ -70,7 +70,7 @@ test "the most extreme planets and viewpoints can be drawn" (high: [Bool; 14]) w
     ("1", "999999"),
     ("0", "1"),
     ("5e-324", "1"),
-    ("2", "1e6"),
+    ("2.000000001", "1e6"),
     ("5e-324", "1.7e308"),
     ("-360", "360"),
     ("0", "180"),
@@ -821,7 +821,8 @@ fn write_upright_planet(moons: Str) {
 }
 
 test "a moon that touches the globe is refused" with scenarios {
-  place = each(`"radius": 0.15, "orbit": 1.15`, `"radius": 0.1, "orbit": 1.1`)
+  place =
+    each(`"radius": 0.15, "orbit": 1.15`, `"radius": 0.1, "orbit": 1.1`, `"radius": 1, "orbit": 2`)
   with_tool(() => {
     write_upright_planet(`{"name": "M", "period": 1, ` + place + "}")
     result = run_command("p.json -o p.ppm --dome --size 120")
