@@ -22,7 +22,7 @@ The last one prints:
       * Shadow of the rings on the globe (8,405 pixels)
       * Shadow of the globe on the rings (8,305 pixels)
 
-`--help` lists the options. With `--azimuth 0 --elevation 0`, any planet's rings are exactly edge-on. The exit code is 1 if `--find` has nothing to show, 2 for a bad planet or option, and 3 if the plate or the list couldn't be written.
+`--help` lists the options. The viewer is fixed in space unless you give `--follow-sun`, and `--day` can't go with `--views`, `--find`, `--from` or `--to`. With `--azimuth 0 --elevation 0`, any planet's rings are exactly edge-on. The exit code is 1 if `--find` has nothing to show, 2 for a bad planet or option, and 3 if the plate or the list couldn't be written.
 
 Each view is of exactly the day in its caption, so giving that to `--day` draws it again. A day that you give is printed in full. Those of views spread round the year are rounded to four decimals, except at a whole number of quarter years, which stays an exact equinox or solstice.
 
@@ -75,7 +75,11 @@ A planet is a JSON file, like those in planets/. Lengths are in the planet's equ
 | `color` | Its clouds, where there's no band |
 | `bands` | Each has latitudes **`from`** and **`to`**, and a **`color`**. A later one covers an earlier one. Their edges are soft and wavy, and where two meet, their own colors blend |
 | `rings` | Each has an **`inner`** and an **`outer`** radius, an **`opacity`** from 0 to 1 as seen face-on, and a `color`. They can't overlap |
-| `moons` | Each has a **`name`**, a **`radius`**, the radius of its **`orbit`**, a **`period`** and a `color`. Its orbit may have an `inclination` to the equator, and a `node`, where it crosses going north, counted from the Sun's direction on day 0. `phase` is how far past the node it is on day 0. A moon can't touch the globe: `orbit` less `radius` must be at least 1.000000001, which leaves a gap of a billionth of the planet's radius. Two moons can't overlap on a day that's shown, though they may on others, and may pass through rings. None can be named "the globe" or "the rings". Moons whose names are the same, or differ only in case, are refused |
+| `moons` | Each has a **`name`**, a **`radius`**, the radius of its **`orbit`**, a **`period`** and a `color`. Its orbit may have an `inclination` to the equator, and a `node`, where it crosses going north, counted from the Sun's direction on day 0. `phase` is how far past the node it is on day 0. A moon can't touch the globe: `orbit` less `radius` must be at least 1.000000001, which leaves a gap of a billionth of the planet's radius. Two moons can't overlap on a day that's shown, though they may on others, and may pass through rings. None can be named exactly "the globe" or "the rings", though "The Globe" is allowed. Moons whose names are the same, or differ only in case, are refused |
+
+## Limits
+- `--find` may not notice a break of less than a millionth of a day in an eclipse. It doesn't refuse a very short year, and with one of about a millionth of a day it can join many eclipses into one.
+- Two moons that exactly touch each other may be drawn or refused.
 
 ## How sure it is
 The proofs are about runs that finish, and they don't reach the geometry or the amounts of light. Those are tested against a separate model, in src/model.tests, on drawn planets, days and viewpoints. It shares only the clouds' waves and streaks, and the ringlets, with the program.
@@ -106,7 +110,7 @@ A pixel *counts toward* an eclipse when the program finds that the shadow shows 
 - Proved: the step that chooses an eclipse's moment tries the five in order, and takes the first that passes its check. That check traces only the pixels where the shadow could be. It's only tested that the five days are right, that the check misses nothing that the whole picture lists, and that the count of those passed over is right.
 - Proved: the step that times one body's eclipses of another only moves forward, so each starts no earlier than the last one ended.
 - Proved: no planet is searched that has a moon whose period is under 0.001 day, and the step that checks the periods refuses no other.
-- Only tested: that no eclipse is missed, split or taken twice, their order, and `--of` and `--on`. Starts and ends are checked against the model to a millionth of a day, and the search against one in even steps. That includes tiny moons, grazing shadows, and moons that pass through the rings or each other. A break of less than a millionth of a day in an eclipse may go unnoticed, so a year of about that length or less can have many eclipses found as one.
+- Only tested: that no eclipse is missed, split or taken twice, their order, and `--of` and `--on`. Starts and ends are checked against the model to a millionth of a day, and the search against one in even steps. That includes tiny moons, grazing shadows, and moons that pass through the rings or each other.
 
 **The dome picture**
 - Proved: the file that's saved is a PPM of one view, `--size` pixels wide and high, and has nothing else. Every pixel whose center is more than half the size from the picture's center is pure black. Every other is the same as in the square view that a plate is made from.
