@@ -51,6 +51,7 @@ test "a plate that can't be saved is reported, and nothing is listed" with scena
   with_tool(() => {
     result = run_command("plain.json -o nowhere/p.ppm -s 16 -n 1")
     expect result.exit_code == 3 and result.stdout == ""
+    expect read_file("plain.json") == plain and read_file_bytes("nowhere/p.ppm") is none
   })
 }
 
@@ -875,5 +876,68 @@ test "whatever its period, a moon's eclipse is found only if it lasts as long as
     // An eclipse takes 23% of this orbit, and is ignored if that's under a thousandth of a day.
     expect result.exit_code == if period < 0.001 { 2 } else if period < 0.004 { 1 } else { 0 }
     expect found.is_empty() == (result.exit_code != 0)
+  })
+}
+
+test "a planet that's upside down has no seasons, and its rings are never lit" with scenarios {
+  rest = "Sun over the equator\n  Rings: edge-on to the Sun, so dark\n  No eclipse is visible\n"
+  with_tool(() => {
+    write_file("p.json", `{"name": "P", "year": 100, ` + thin_ring.replace("30", "180") + "}")
+    expect run_command("p.json -o p.ppm --views 3 --size 32") == CommandResult {
+      exit_code: 0,
+      stdout: "1. No seasons\n  Day 0: {rest}\n"
+        + "2. No seasons\n  Day 33.3333: {rest}\n"
+        + "3. No seasons\n  Day 66.6667: {rest}",
+    }
+  })
+}
+
+test "a moon's shadow that's lost in an opaque ring's isn't listed" with scenarios {
+  fields = `"tilt": 30, "rings": [{"inner": 1, "outer": 5, "opacity": 1}], "moons": [`
+    + `{"name": "M", "radius": 0.05, "orbit": 100, "period": 360, "inclination": 29.504}]`
+  with_tool(() => {
+    expect listing(fields, "--day 90 --azimuth 90 --elevation -60 --field 0.2 --size 16") == """
+      1. Northern summer solstice
+        Day 90: Sun over 30°N, never sets beyond 60°N
+        Rings: unlit face
+        * Shadow of the rings on the globe (256 pixels)
+
+      """
+  })
+}
+
+test "a shadow of a single pixel is listed" with scenarios {
+  fields = `"tilt": 0, "moons": [{"name": "Speck", "radius": 0.02, "orbit": 9, "period": 360, `
+    + `"phase": -0.3, "inclination": 90, "node": 0.3}]`
+  with_tool(() => {
+    expect listing(fields, "--day 0 --azimuth 0 --elevation 6.7 --field 3 --size 60") == """
+      1. No seasons
+        Day 0: Sun over the equator
+        * Shadow of Speck on the globe (1 pixel)
+
+      """
+  })
+}
+
+test "moons that collide are refused only if that day is shown" with scenarios {
+  fields = `"tilt": 0, "moons": [`
+    + `{"name": "Ada", "radius": 0.2, "orbit": 3, "period": 8, "phase": 90}, `
+    + `{"name": "Bo", "radius": 0.2, "orbit": 3.1, "period": 16, "phase": 90}]`
+  source = `{"name": "P", "year": 360, ` + fields + "}"
+  with_tool(() => {
+    write_file("p.json", source)
+    expect_refusal(run_command("p.json -o p.ppm --day 1 --day 0 --size 32"), "overlap")
+    expect read_file("p.json") == source
+    expect listing(fields, "--day 1 --size 32 --field 3.5")
+      == "1. No seasons\n  Day 1: Sun over the equator\n  No eclipse is visible\n"
+  })
+}
+
+test "an unknown name is reported before a moon that's too fast" with scenarios {
+  with_tool(() => {
+    write_upright_planet(`{"name": "M", "radius": 0.1, "orbit": 2, "period": 0.0001}`)
+    source = read_file("p.json")
+    expect_refusal(run_command("p.json -o p.ppm --find --of Puck"), "Puck")
+    expect read_file("p.json") == source
   })
 }
