@@ -98,8 +98,8 @@ fn describe_sighting(world: Planet, sighting: Sighting) -> Text {
 
 pub fn name(world: Planet, body: Body) -> Str {
   match body {
-    :globe => "the globe"
-    :rings => "the rings"
+    :globe => planet.globe_name
+    :rings => planet.rings_name
     :moon(index) => world.moons[index].name
   }
 }

@@ -8,9 +8,8 @@ import ./ink { Pen, Point }
 import ./picture { Picture }
 import ./planet { Planet }
 import ./scene { Scene }
-import ./sky { Day, Vector }
+import ./sky { Day, Vector, north }
 
-const north = vec3(0.0, 0.0, 1.0)
 const slate = Pixel { red: 130, green: 146, blue: 172 }
 const ice = Pixel { red: 170, green: 220, blue: 240 }
 const gold = Pixel { red: 255, green: 214, blue: 90 }

@@ -28,8 +28,11 @@ pub data Ring {
 } where inner < outer, "`inner` must be less than `outer`"
 
 // Captions, --of and --on use these two names for the planet's own parts.
+pub const globe_name = "the globe"
+pub const rings_name = "the rings"
+
 pub type MoonName = Name
-  where it != "the globe" and it != "the rings",
+  where it != globe_name and it != rings_name,
     "a moon can't be named \"the globe\" or \"the rings\""
 
 // A moon that comes any nearer to the globe touches it. The allowance is for rounding, so that a

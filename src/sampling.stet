@@ -6,11 +6,11 @@
 // piece gets a ray of its own, which counts by the piece's length.
 import math { pi }
 import shading { Rgb }
-import vectors { Vec2, vec3 }
+import vectors { Vec2 }
 import ./eclipses { Eclipse, Exposure, Spot }
 import ./rings { Slant }
 import ./scene { Ray, Scene }
-import ./sky { Vector }
+import ./sky { Vector, north }
 import ./solids { Body, Solid }
 
 // Each pixel is sampled on a Fibonacci lattice, which is evenly spread in every direction.
@@ -40,8 +40,6 @@ const max_parts = 32
 // A shadow that's narrower than a pixel is followed along this many lanes, of this many steps each.
 const lane_count = 8
 const lane_steps = 16
-
-const north = vec3(0.0, 0.0, 1.0)
 
 // One pixel of a view.
 type Square {

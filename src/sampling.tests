@@ -3,6 +3,7 @@ import colors
 import math { tau }
 import random
 import shading
+import vectors { vec3 }
 import ./camera { Viewpoint }
 import ./canvas { Pixel }
 import ./model { colorful_planet, difference, random_viewpoint }

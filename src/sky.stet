@@ -10,6 +10,9 @@ import ./planet { Moon, Planet, Tilt }
 pub type Vector = vectors.Vec3<F64>
 pub type Day = F64 where it >= 0.0 and it.is_finite(), "must be 0 or more"
 
+// The planet's axis, in planet coordinates.
+pub const north = vec3(0.0, 0.0, 1.0)
+
 // Turns a direction in space into planet coordinates. It takes no day, which is what keeps the axis
 // pointing the same way all year.
 pub fn from_space(direction: Vector, tilt: Tilt) -> Vector {

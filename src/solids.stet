@@ -42,26 +42,6 @@ pub fn on_day(world: Planet, day: Day) -> List<Solid> {
 
 fn Solid.stretched(self, v: Vector) -> Vector { vec3(v.x, v.y, v.z * @stretch) }
 
-// How far from `point`, along a unit direction, the line through it leaves this body. That's
-// negative if the body is behind the point, and none if the line misses it.
-pub fn Solid.exit(self, point: Vector, direction: Vector) -> F64? {
-  (offset, step) = (@stretched(point - @center), @stretched(direction))
-
-  // Working from the closest approach stays accurate for a small moon that's far away.
-  closest = -offset.dot(step) / step.length_squared()
-  room = @radius * @radius - (offset + step * closest).length_squared()
-  if room > 0.0 { closest + (room / step.length_squared()).sqrt() } else { none }
-}
-
-// The point where that line leaves it, which is the one that's seen from that direction.
-pub fn Solid.facing_point(self, point: Vector, direction: Vector) -> Vector? {
-  point + direction * try @exit(point, direction)
-}
-
-pub fn Solid.shades(self, point: Vector, toward_sun: Vector) -> Bool {
-  @exit(point, toward_sun) is some(distance) and distance > 0.0
-}
-
 // Where a line passes nearest to a body's center, once heights are stretched to make it a sphere.
 pub data Pass {
   along: F64,      // how far along the line that is
@@ -74,9 +54,27 @@ pub fn Solid.pass(self, point: Vector, direction: Vector) -> Pass {
   Pass { along, offset: offset + step * along }
 }
 
-// How much further a line goes inside the body, if its pass has an offset of this length.
-pub fn Solid.half_chord(self, offset: F64, direction: Vector) -> F64 {
-  ((@radius * @radius - offset * offset) / @stretched(direction).length_squared()).sqrt()
+// How much further a line goes inside the body, given the squared length of its pass's offset.
+pub fn Solid.half_chord(self, offset_squared: F64, direction: Vector) -> F64 {
+  ((@radius * @radius - offset_squared) / @stretched(direction).length_squared()).sqrt()
+}
+
+// How far from `point`, along a unit direction, the line through it leaves this body. That's
+// negative if the body is behind the point, and none if the line misses it.
+pub fn Solid.exit(self, point: Vector, direction: Vector) -> F64? {
+  // Working from the closest approach stays accurate for a small moon that's far away.
+  Pass { along, offset } = @pass(point, direction)
+  squared = offset.length_squared()
+  if squared < @radius * @radius { along + @half_chord(squared, direction) } else { none }
+}
+
+// The point where that line leaves it, which is the one that's seen from that direction.
+pub fn Solid.facing_point(self, point: Vector, direction: Vector) -> Vector? {
+  point + direction * try @exit(point, direction)
+}
+
+pub fn Solid.shades(self, point: Vector, toward_sun: Vector) -> Bool {
+  @exit(point, toward_sun) is some(distance) and distance > 0.0
 }
 
 // Which way is up, at a point on its surface.
@@ -86,8 +84,8 @@ pub fn Solid.normal(self, point: Vector) -> Vector {
 
 test "a flattened globe is shorter from pole to pole" {
   solid = globe(Planet { name: "P", tilt: 0.0, year: 1.0, flattening: 0.5 })
-  (east, north) = (vec3(1.0, 0.0, 0.0), vec3(0.0, 0.0, 1.0))
-  expect solid.exit(Vector.zero(), east) == 1.0 and solid.exit(Vector.zero(), north) == 0.5
+  east = vec3(1.0, 0.0, 0.0)
+  expect solid.exit(Vector.zero(), east) == 1.0 and solid.exit(Vector.zero(), sky.north) == 0.5
   expect solid.exit(east * 3.0, east) == -2.0
-  expect solid.exit(north * 0.6, east) is none
+  expect solid.exit(sky.north * 0.6, east) is none
 }

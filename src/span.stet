@@ -1,4 +1,4 @@
-// The days from --from to --to, or else round the year.
+// Stretches of days, and the days in them that get a view.
 import ./planet { Days }
 import ./sky { Day }
 
@@ -7,6 +7,7 @@ pub const last_day = 1_000_000
 // The days that the program chooses are rounded to this many places.
 pub const decimals = 4
 
+// The days from --from to --to, or a whole year, or those from one eclipse's start to its end.
 pub data Span { start: Day, end: Day }
 
 // The day as it's printed. Reading that text gives exactly this number again.
@@ -27,11 +28,12 @@ pub fn Span.spread(self, count: Size) -> List<Day> {
 // The days of `count` views that are evenly spread over a year. An equinox or a solstice isn't
 // rounded, since it would no longer be one.
 pub fn days_around_year(year: Days, count: Size) -> List<Day> {
-  List.filled_by(count, index => {
-    if 4 * index % count == 0 { return quarter_day(year, 4 * index / count) }
+  var days = Span { start: 0.0, end: year }.spread(count)
+  for index, edit day in days {
+    if 4 * index % count == 0 { day = quarter_day(year, 4 * index / count) }
+  }
 
-    Span { start: 0.0, end: year }.moment(index, count)
-  })
+  days
 }
 
 // This multiplies the year's decimal digits, because 686.983 * 0.75 gives 515.2372499999999.

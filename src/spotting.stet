@@ -86,7 +86,8 @@ fn sunlit_part(view: Scene, body: Body, corners: [Vector]) -> List<Vector>? {
   if near >= solid.radius { return none }
 
   var points = List<Vector>()
-  for height in [solid.half_chord(near, way), solid.half_chord(min(far, solid.radius), way)] {
+  for offset in [near, min(far, solid.radius)] {
+    height = solid.half_chord(offset * offset, way)
     for index, corner in corners { points.push(corner + way * (passes[index].along + height)) }
   }
 
