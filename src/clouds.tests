@@ -1,8 +1,31 @@
+import colors { Color }
 import random
+import vectors
 import ./camera { Viewpoint }
 import ./model { cloud_color, difference, given_color }
 import ./picture
 import ./scene { Scene }
+
+test "a band colors its own latitudes, and a later one covers it" {
+  clouds = Clouds(Planet {
+    name: "P",
+    tilt: 0.0,
+    year: 1.0,
+    color: colors.rgb(0, 0, 255),
+    bands: [
+      Band { from: 20.0, to: 90.0, color: colors.rgb(255, 0, 0) },
+      Band { from: 40.0, to: 50.0, color: colors.rgb(0, 255, 0) },
+    ],
+  })
+
+  at = [-30.0, 15.0, 25.0, 45.0, 90.0].map(latitude => {
+    clouds.color(vectors.vec3(latitude.to_radians().cos(), 0.0, latitude.to_radians().sin()))
+  })
+
+  expect at.map(color => color.b > 0.8) == [true, true, false, false, false]
+  expect at.map(color => color.r > 0.8) == [false, false, true, false, true]
+  expect at.map(color => color.g > 0.8) == [false, false, false, true, false]
+}
 
 const palette = [
   colors.rgb(0, 0, 0),
@@ -22,12 +45,10 @@ fn banded_planet(edit rng: random.Rng) -> Planet {
     edges.extend([edge, edge + 4.0 * 0.1.powi(rng.below(3)) * rng.float()])
   }
 
-  var bands = List<planet.Band>()
+  var bands = List<Band>()
   for _ in 0..rng.below(24) {
     (from, to) = (edges[rng.below(edges.size)], edges[rng.below(edges.size)])
-    if from < to {
-      bands.push(planet.Band { from, to, color: any_color(edit rng) })
-    }
+    if from < to { bands.push(Band { from, to, color: any_color(edit rng) }) }
   }
 
   Planet { name: "P", tilt: 60.0, year: 4.0, color: any_color(edit rng), bands }
@@ -59,7 +80,7 @@ fn described_again(edit rng: random.Rng, world: Planet) -> Planet {
   cuts.sort_by(cut => cut)
   cuts.dedup()
   var pieces = List.filled_by(cuts.size - 1, at => {
-    planet.Band { from: cuts[at], to: cuts[at + 1], color: given_color(world, cuts[at]) }
+    Band { from: cuts[at], to: cuts[at + 1], color: given_color(world, cuts[at]) }
   })
 
   rng.shuffle(edit pieces)

@@ -2,6 +2,7 @@
 // are in degrees and times are in days.
 import colors { Color }
 import json { Json }
+import shading { Rgb }
 import unicode
 
 pub type Name = Text where is_printable(it), "can't be blank or hold control characters"
@@ -81,6 +82,9 @@ pub proof fn can_exist(world: Planet) {
 pub fn parse(source: [u8]) -> Planet {
   json.decode_strict<Planet>(source, accepts_non_finite: false)
 }
+
+// The share of each kind of light that a surface of this color gives back.
+pub fn reflectance(color: Paint) -> Rgb { shading.srgb(color.rgba >> 8) }
 
 fn is_printable(name: Str) -> Bool {
   not unicode.trim(name).is_empty() and not name.chars.any(c => c.is_unsafe_to_print())

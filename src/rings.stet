@@ -1,7 +1,6 @@
 // The rings: flat sheets of particles in the plane of the equator, with no thickness.
 import shading { Rgb }
 import vectors { vec3 }
-import ./clouds
 import ./planet { Opacity, Ring }
 import ./sky { Vector }
 
@@ -47,7 +46,7 @@ pub data Look { color: Rgb, brightness: F32 }
 
 pub fn Look.new(ring: Ring, toward_viewer: Vector, toward_sun: Vector) -> Look {
   Look {
-    color: clouds.reflectance(ring.color),
+    color: planet.reflectance(ring.color),
     brightness: F32(ring_gain * brightness(ring.opacity, toward_viewer, toward_sun)),
   }
 }

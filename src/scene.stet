@@ -39,7 +39,7 @@ pub fn Scene.new(world: Planet, viewpoint: Viewpoint, day: Day) -> Scene {
     solids: bodies,
     casters: bodies,
     clouds: Clouds(world),
-    moon_colors: world.moons.map(moon => clouds.reflectance(moon.color)),
+    moon_colors: world.moons.map(moon => planet.reflectance(moon.color)),
     ring_looks: world.rings.map(ring => Look(ring, eye.toward_viewer, toward_sun)),
     rings_from_viewer: Slant.of(world.rings, eye.toward_viewer),
     rings_from_sun: Slant.of(world.rings, toward_sun),
