@@ -122,6 +122,17 @@ pub fn Slant.edges_between(self, near: F64, far: F64) -> [F64] {
   beyond[..beyond.partition_point(edge => edge < far)]
 }
 
+// What there may be of the rings in some part of their plane.
+pub type Cover = no_ring | one_ring | edges
+
+// What lies between some points in the plane of the rings. `middle` is their center.
+pub fn Slant.cover(self, landings: [Vector], middle: Vector) -> Cover {
+  (near, far) = sky.distance_range(landings, middle)
+  if not @edges_between(near * near, far * far).is_empty() { return :edges }
+
+  if @crossing(middle) is none { :no_ring } else { :one_ring }
+}
+
 // Each t between `low` and `high` at which `start + step * t`, in the plane of the rings, is on the
 // edge of one. They're in order.
 pub fn Slant.cuts(self, start: Vector, step: Vector, low: F64, high: F64) -> List<F64> {

@@ -27,7 +27,7 @@ const max_samples = 4181
 
 // In pixels. Away from their edges, nearly closed rings are sampled along a beam this wide. It's a
 // little more than the samples are apart, so nothing slips between them.
-const beam_width = 4.0 / 13.0
+const beam_width = 4.0 / F64(sample_count)
 
 // In pixels. No ray is this far from its pixel's center, either across or down.
 const reach = 0.5 + beam_width / 2.0
@@ -168,18 +168,12 @@ fn Square.find_cover(self) -> Cover {
   rising = slant.landing(@view.camera.point_at(reach, reach) * @width)
   falling = slant.landing(@view.camera.point_at(reach, -reach) * @width)
   corners = [middle + rising, middle - rising, middle + falling, middle - falling]
-
-  // All of the pixel is between these distances from the planet's center.
-  outward = middle.normalize_or_zero()
-  var near = middle.length(), far = 0.0
-  for corner in corners {
-    near = min(near, max(corner.dot(outward), 0.0))
-    far = max(far, corner.length())
+  match slant.cover(corners, middle) {
+    :no_ring => :no_ring
+    _ if @view.hides(corners) => :no_ring
+    :one_ring => :no_edge
+    :edges => :edges(@steeper_way(middle, step => slant.landing(step)))
   }
-
-  has_edges = not slant.edges_between(near * near, far * far).is_empty()
-  if (not has_edges and slant.crossing(@center) is none) or @view.hides(corners) { return :no_ring }
-  if has_edges { :edges(@steeper_way(middle, step => slant.landing(step))) } else { :no_edge }
 }
 
 // The rings as the viewer meets them, in a pixel that shows some.
@@ -201,12 +195,24 @@ fn Square.line(self, point: Vector, way: Vector) -> Line {
   Line { point, way, low: min(middle - @width / 2.0, 0.0), high: max(middle + @width / 2.0, 0.0) }
 }
 
-// Whether rows or columns cross the rings' edges more squarely. The point of interest lands at
-// `start` in the plane of the rings, and `landing` turns a step in the view into one in that plane.
+// Whether `one` way in the view crosses the rings' edges more squarely than the `other`. The point
+// of interest lands at `start` in the plane of the rings, and `landing` turns a step in the view
+// into one in that plane.
+fn Square.is_steeper(
+  self,
+  one: Vector,
+  other: Vector,
+  start: Vector,
+  landing: fn(Vector) -> Vector,
+) -> Bool {
+  half = @width / 2.0
+  radial_change(start, landing(one * half)) > radial_change(start, landing(other * half))
+}
+
+// The way along the rows or the columns, whichever is steeper.
 fn Square.steeper_way(self, start: Vector, landing: fn(Vector) -> Vector) -> Vector {
   eye = @view.camera
-  (across, down) = (landing(eye.right * (@width / 2.0)), landing(eye.up * (@width / 2.0)))
-  if radial_change(start, across) > radial_change(start, down) { eye.right } else { eye.up }
+  if @is_steeper(eye.right, eye.up, start, landing) { eye.right } else { eye.up }
 }
 
 // The most that the square of the radius changes in a step from `start`, forward or back.
@@ -261,9 +267,7 @@ fn Square.gather_patch(self, one: Line, other: Line, weight: F64, edit exposure:
   if @cover is :no_ring { return @gather(one.point, weight, edit exposure) }
 
   slant = @slant()
-  middle = slant.landing(@center)
-  is_steeper = radial_change(middle, slant.landing(one.way * (@width / 2.0)))
-    > radial_change(middle, slant.landing(other.way * (@width / 2.0)))
+  is_steeper = @is_steeper(one.way, other.way, slant.landing(@center), step => slant.landing(step))
   @gather_line(if is_steeper { one } else { other }, weight, edit exposure)
 }
 
@@ -385,13 +389,12 @@ fn Square.line_across_shadows(self, ray: Ray) -> (Line, List<F64>)? {
     }
   }
 
-  track = Track { line, solid: hit.solid, toward_viewer }
-  (low, first) = try track.end_toward(line.low)
-  (high, last) = try track.end_toward(line.high)
-  if not (@view.is_beyond_rings(first) or @view.is_beyond_rings(last)) { return none }
+  track = Track { line, solid: hit.solid, toward_viewer, slant }
+  (low, high) = (try track.end_toward(line.low), try track.end_toward(line.high))
+  if not (@view.is_beyond_rings(low.point) or @view.is_beyond_rings(high.point)) { return none }
 
-  cuts = track.shadow_cuts(slant, (low, slant.landing(first)), (high, slant.landing(last)))
-  if cuts.is_empty() { none } else { (Line { ..line, low, high }, cuts) }
+  cuts = track.shadow_cuts(low, high)
+  if cuts.is_empty() { none } else { (Line { ..line, low: low.along, high: high.along }, cuts) }
 }
 
 fn Line.at(self, t: F64) -> Vector { @point + @way * t }
@@ -426,44 +429,56 @@ fn Line.each_piece(self, cuts: [F64], visit: fn(F64, F64, F64)) {
   }
 }
 
-// A line in the view, as it lies on a solid body.
-data Track { line: Line, solid: Solid, toward_viewer: Vector }
+// A line in the view, as it lies on a solid body. `slant` is the rings as the sunlight meets them.
+type Track { line: Line, solid: Solid, toward_viewer: Vector, slant: read Slant }
 
-fn Track.at(self, t: F64) -> Vector? { @solid.facing_point(@line.at(t), @toward_viewer) }
+// A point on the body, and how far along the line it's seen.
+data Place { along: F64, point: Vector }
 
-// How far the line goes toward `end` before it leaves the body, and the point where it stops.
-fn Track.end_toward(self, end: F64) -> (F64, Vector)? {
-  if @at(end) is some(point) { return (end, point) }
-
-  limb = last_where(0.0, end, t => @at(t) is not none)
-  (limb, try @at(limb))
+// Returns none where the line is off the body.
+fn Track.at(self, along: F64) -> Place? {
+  Place { along, point: try @solid.facing_point(@line.at(along), @toward_viewer) }
 }
 
-// Where the edges of the rings' shadows cross the track between two places, in order. Each place
-// comes with the point where its sunlight meets the plane of the rings.
-fn Track.shadow_cuts(self, slant: Slant, low: (F64, Vector), high: (F64, Vector)) -> List<F64> {
-  // That point may come closer to the planet, and then go out again.
-  heading = high.1 - low.1
-  var inmost = if low.1.dot(heading) < 0.0 { high } else { low }
-  if low.1.dot(heading) < 0.0 < high.1.dot(heading) {
-    turn = last_where(low.0, high.0, t => {
-      @at(t) is some(point) and slant.landing(point).dot(heading) < 0.0
-    })
+// Where a place's sunlight meets the plane of the rings.
+fn Track.landing(self, place: Place) -> Vector { @slant.landing(place.point) }
 
-    if @at(turn) is some(point) { inmost = (turn, slant.landing(point)) }
-  }
+// As far as the line goes toward `end` before it leaves the body.
+fn Track.end_toward(self, end: F64) -> Place? {
+  @at(end) else @at(last_where(0.0, end, along => @at(along) is not none))
+}
 
+// Where the edges of the rings' shadows cross the track between two places, in order.
+fn Track.shadow_cuts(self, low: Place, high: Place) -> List<F64> {
+  inmost = @inmost_between(low, high)
+  near = @landing(inmost).length_squared()
   var cuts = List<F64>()
-  for (end, landing) in [low, high] {
-    for edge in slant.edges_between(inmost.1.length_squared(), landing.length_squared()) {
-      cuts.push(last_where(inmost.0, end, t => {
-        @at(t) is some(point) and slant.landing(point).length_squared() < edge
+  for end in [low, high] {
+    for edge in @slant.edges_between(near, @landing(end).length_squared()) {
+      cuts.push(last_where(inmost.along, end.along, along => {
+        @at(along) is some(place) and @landing(place).length_squared() < edge
       }))
     }
   }
 
   cuts.sort_by(cut => cut)
   cuts
+}
+
+// The place whose landing is nearest to the planet. Along a track, the landing may come closer and
+// then go out again.
+fn Track.inmost_between(self, low: Place, high: Place) -> Place {
+  (first, last) = (@landing(low), @landing(high))
+  heading = last - first
+  if first.dot(heading) < 0.0 < last.dot(heading) {
+    turn = last_where(low.along, high.along, along => {
+      @at(along) is some(place) and @landing(place).dot(heading) < 0.0
+    })
+
+    if @at(turn) is some(place) { return place }
+  }
+
+  if first.dot(heading) < 0.0 { high } else { low }
 }
 
 // A search along a line finds its answer to within one of this many steps.

@@ -60,3 +60,16 @@ pub fn is_edge_on(direction: Vector) -> Bool { direction.z.abs() < 1e-12 }
 
 // Whether two unit directions are the same, with that allowance.
 pub fn is_same_way(one: Vector, other: Vector) -> Bool { (one - other).length() < 1e-12 }
+
+// All that's between these points is within this range of distances from the origin. The range is
+// tightest if `middle` is in the direction of their center.
+pub fn distance_range(points: [Vector], middle: Vector) -> (F64, F64) {
+  outward = middle.normalize_or_zero()
+  var near = F64.infinity(), far = 0.0
+  for point in points {
+    near = min(near, max(point.dot(outward), 0.0))
+    far = max(far, point.length())
+  }
+
+  (near, far)
+}

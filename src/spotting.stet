@@ -97,9 +97,7 @@ fn sunlit_part(view: Scene, body: Body, corners: [Vector]) -> List<Vector>? {
 // Where these points land in the plane of the rings. Returns none if there's no ring between them.
 fn landings_on_rings(slant: Slant, points: [Vector]) -> List<Vector>? {
   landings = points.map(point => slant.landing(point))
-  (near, far) = distance_range(landings)
-  has_edges = not slant.edges_between(near * near, far * far).is_empty()
-  if has_edges or slant.crossing(points[0]) is not none { landings } else { none }
+  if slant.cover(landings, center_of(landings)) is :no_ring { none } else { landings }
 }
 
 // Returns false only if the caster's shadow misses all that's between these points.
@@ -123,17 +121,10 @@ fn may_shade(view: Scene, caster: Body, points: [Vector]) -> Bool {
   near < solid.radius
 }
 
-// All that's between these points is within this range of distances from the origin.
-fn distance_range(points: [Vector]) -> (F64, F64) {
+fn distance_range(points: [Vector]) -> (F64, F64) { sky.distance_range(points, center_of(points)) }
+
+fn center_of(points: [Vector]) -> Vector {
   var total = Vector.zero()
   for point in points { total += point }
-
-  outward = total.normalize_or_zero()
-  var near = F64.infinity(), far = 0.0
-  for point in points {
-    near = min(near, max(point.dot(outward), 0.0))
-    far = max(far, point.length())
-  }
-
-  (near, far)
+  total / F64(points.size)
 }
