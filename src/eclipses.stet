@@ -33,6 +33,24 @@ pub fn Exposure.withhold(edit self, eclipse: Eclipse, light: Rgb) {
   }
 }
 
+// Records an eclipse that reaches into the pixel, though it may have taken no light from it.
+pub fn Exposure.note(edit self, eclipse: Eclipse) { @withhold(eclipse, shading.black) }
+
+// Whether a body's shadow has taken light from the pixel, or has been noted in it.
+pub fn Exposure.has_shadow_of(self, caster: Body) -> Bool {
+  @losses.any(loss => loss.eclipse.caster == caster)
+}
+
+// The first moon whose shadow is in the pixel in that sense, but doesn't show in the finished spot.
+pub fn Exposure.unseen_moon(self, spot: Spot) -> Body? {
+  for loss in @losses {
+    caster = loss.eclipse.caster
+    if caster is :moon(_) and not spot.eclipses.any(seen => seen.caster == caster) { return caster }
+  }
+
+  none
+}
+
 // Takes away the light that a body's shadow took in a closer look at the same pixel.
 pub fn Exposure.cast_shadow(edit self, caster: Body, measured: Exposure) {
   for loss in measured.losses {

@@ -58,32 +58,45 @@ type Cover = no_ring | no_edge | edges(way: Vector)
 data Line { point: Vector, way: Vector, low: F64, high: F64 }
 
 pub fn expose(view: Scene, side: Int, column: Int, row: Int) -> Spot {
+  Attempt { spot, lost_moon } = attempt(view, side, column, row)
+  if lost_moon is some(moon) { darkest_apart(view, moon, side, column, row) } else { spot }
+}
+
+// One try at a pixel.
+data Attempt {
+  spot: Spot,
+  // A moon whose shadow shares the pixel with the rings', and doesn't show there. It may only have
+  // been noted, by the rays that measure the rings' shadow.
+  lost_moon: Body?,
+}
+
+fn attempt(view: Scene, side: Int, column: Int, row: Int) -> Attempt {
   exposure = gather_pixel(view, side, column, row)
   spot = exposure.develop(1.0 / F32(sample_count))
-  moon = moon_lost_in_ring_shadow(exposure, spot) else return spot
-
-  // This moon may still have dimmed rays that stand for sunlight beside the rings' shadow. One
-  // shadow is inside the other, so the pixel takes whichever is darker alone. That can be the
-  // moon's where their edges all but touch, since its edge is sampled more coarsely.
-  ring_shaded = expose(view.without_shadows_of([moon]), side, column, row)
-  moon_shaded = expose(view.without_shadows_of([:rings]), side, column, row)
-  if moon_shaded.pixel.brightness() < ring_shaded.pixel.brightness() {
-    moon_shaded
-  } else {
-    ring_shaded
+  Attempt {
+    spot,
+    lost_moon: if exposure.has_shadow_of(:rings) { exposure.unseen_moon(spot) } else { none },
   }
 }
 
-// A moon whose shadow shares a pixel with the rings', and doesn't show there.
-fn moon_lost_in_ring_shadow(exposure: Exposure, spot: Spot) -> Body? {
-  if not exposure.losses.any(loss => loss.eclipse.caster == :rings) { return none }
+// A lost moon may still have dimmed rays that stand for sunlight beside the rings' shadow. One
+// shadow is inside the other, so the pixel is tried again without each, and gets whichever is
+// darker. That can be the moon's where their edges all but touch, since its edge is sampled more
+// coarsely. Leaving one moon's shadow out may show that another is lost too.
+fn darkest_apart(view: Scene, moon: Body, side: Int, column: Int, row: Int) -> Spot {
+  var left_out = List<Body>(), lost = moon
+  var spots = List<Spot>()  // The latest is first, so that it wins a tie.
+  loop {
+    without_rings = attempt(view.without_shadows_of(copy left_out + [:rings]), side, column, row)
+    spots.insert(0, without_rings.spot)
 
-  for loss in exposure.losses {
-    caster = loss.eclipse.caster
-    if caster is :moon(_) and not spot.eclipses.any(seen => seen.caster == caster) { return caster }
+    left_out.push(lost)
+    without_moon = attempt(view.without_shadows_of(left_out), side, column, row)
+    lost = without_moon.lost_moon else {
+      spots.insert(0, without_moon.spot)
+      return spots.min_by(spot => spot.pixel.brightness()) else panic("there are two spots or more")
+    }
   }
-
-  none
 }
 
 // Gathers a pixel's samples, but measures each shadow that's too narrow for them by itself.
@@ -334,6 +347,8 @@ fn Square.gather(self, point: Vector, weight: F64, edit exposure: Exposure) {
 // If the edges of the rings' shadows fall near a ray, this sends a ray to each side of them, and
 // returns the share of all their sunlight that's stopped. Those rays only dim this one. Their own
 // light may be from a brighter place, so gathering it could make a shadow brighten the pixel.
+//
+// Any other shadow that they meet is noted in `exposure`, which is changed in no other way.
 fn Square.average_ring_shade(self, ray: Ray, edit exposure: Exposure) -> Rgb? {
   (line, cuts) = try @line_across_shadows(ray)
   here = try @view.daylight(ray)
@@ -350,7 +365,7 @@ fn Square.average_ring_shade(self, ray: Ray, edit exposure: Exposure) -> Rgb? {
 
     // So that shadow bears on the pixel, even if none of the pixel's own rays meets it.
     if there.shade.blocker is some(caster) {
-      exposure.withhold(Eclipse { caster, receiver: there.body }, shading.black)
+      exposure.note(Eclipse { caster, receiver: there.body })
     }
 
     light = there.light * F32((to - from) / line.length())
