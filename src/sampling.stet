@@ -4,26 +4,16 @@
 // some pixels and miss it at the next. So near an edge, each sample stands for a row or a column of
 // its pixel, whichever crosses the edge more squarely. That line is cut at every edge, and each
 // piece gets a ray of its own, which counts by the piece's length.
-import math { pi }
 import shading { Rgb }
 import vectors { Vec2 }
 import ./eclipses { Eclipse, Exposure, Spot }
 import ./rings { Slant }
+import ./sampling/lattice { Lattice, sample_count, usual_lattice }
+import ./sampling/line { Line }
+import ./sampling/track { Track }
 import ./scene { Ray, Scene }
 import ./sky { Vector, north }
 import ./solids { Body, Solid }
-
-// Each pixel is sampled on a Fibonacci lattice, which is evenly spread in every direction.
-data Lattice { count: Int, step: Int }
-
-// Most pixels have this many samples. The weights of any pixel's samples add up to the same.
-const sample_count = 13
-const usual_lattice = Lattice { count: sample_count, step: 8 }
-
-// A pixel with a small body in it has enough samples to put this many on the body. But it has no
-// more once each one stands for less light than the darkest level of a screen.
-const samples_on_small_body = 600.0
-const max_samples = 4181
 
 // In pixels. Away from their edges, nearly closed rings are sampled along a beam this wide. It's a
 // little more than the samples are apart, so nothing slips between them.
@@ -52,10 +42,6 @@ type Square {
 
 // What a pixel may show of the rings. `way` is along its rows or its columns, across their edges.
 type Cover = no_ring | no_edge | edges(way: Vector)
-
-// The line in the view from `point + way * low` to `point + way * high`. It includes `point`, and
-// `way` is a unit direction.
-data Line { point: Vector, way: Vector, low: F64, high: F64 }
 
 pub fn expose(view: Scene, side: Int, column: Int, row: Int) -> Spot {
   Attempt { spot, lost_moon } = attempt(view, side, column, row)
@@ -118,19 +104,16 @@ fn gather_pixel(view: Scene, side: Int, column: Int, row: Int) -> Exposure {
 }
 
 fn Square.gather_samples(self, column: Int, row: Int) -> Exposure {
-  Lattice { count, step } = @lattice
-  weight = F64(sample_count) / F64(count)
+  weight = @lattice.weight()
   var exposure = Exposure()
-  for sample in 0..count {
-    across = F64(column) + (F64(sample) + 0.5) / F64(count)
-    down = F64(row) + (F64(sample * step % count) + 0.5) / F64(count)
-    point = place(@view, @width, across, down)
+  @lattice.each_sample((across, down) => {
+    point = place(@view, @width, F64(column) + across, F64(row) + down)
     match @cover {
       :no_ring => @gather(point, weight, edit exposure)
       :no_edge => @gather_line(@beam(point), weight, edit exposure)
       :edges(way) => @gather_strip(point, way, weight, edit exposure)
     }
-  }
+  })
 
   exposure
 }
@@ -152,27 +135,7 @@ pub fn bounds(view: Scene, side: Int, column: Int, row: Int, count: Int) -> List
 
 fn Square.new(view: Scene, center: Vector, width: F64) -> Square {
   square = Square { view, center, width }
-  Square { ..square, cover: square.find_cover(), lattice: square.find_lattice() }
-}
-
-fn Square.find_lattice(self) -> Lattice {
-  var lattice = usual_lattice
-  for solid in @view.solids {
-    if not @is_wider_than(solid) { continue }
-
-    offset = @view.camera.project(solid.center - @center).max_abs_component()
-    if offset >= @width / 2.0 + solid.radius { continue }
-
-    // One that's behind a large body mustn't change how that looks.
-    if @view.ray(solid.center).hit is some(front) and not @is_wider_than(front.solid) { continue }
-
-    share = pi * (solid.radius / @width).powi(2)
-    while lattice.count < max_samples and share * F64(lattice.count) < samples_on_small_body {
-      lattice = Lattice { count: lattice.count + lattice.step, step: lattice.count }
-    }
-  }
-
-  lattice
+  Square { ..square, cover: square.find_cover(), lattice: Lattice(view, center, width) }
 }
 
 fn Square.find_cover(self) -> Cover {
@@ -233,14 +196,11 @@ fn radial_change(start: Vector, step: Vector) -> F64 {
   2.0 * start.dot(step).abs() + step.length_squared()
 }
 
-// Such a body, or its shadow, can slip between a pixel's samples.
-fn Square.is_wider_than(self, solid: Solid) -> Bool { @width > 2.0 * solid.radius }
-
 // Wherever a small body's shadow falls, it's seen in a narrow band that leads away from the Sun.
 // This gathers the light in the pixel's part of that band. Returns none if it has no such part, or
 // the body isn't small.
 fn Square.gather_narrow_shadow(self, caster: Solid) -> Exposure? {
-  if not @is_wider_than(caster) { return none }
+  if not caster.is_narrower_than(@width) { return none }
 
   eye = @view.camera
   along = eye.project(-@view.toward_sun).normalize() else vectors.vec2(1.0, 0.0)
@@ -410,97 +370,4 @@ fn Square.line_across_shadows(self, ray: Ray) -> (Line, List<F64>)? {
 
   cuts = track.shadow_cuts(low, high)
   if cuts.is_empty() { none } else { (Line { ..line, low: low.along, high: high.along }, cuts) }
-}
-
-fn Line.at(self, t: F64) -> Vector { @point + @way * t }
-
-fn Line.length(self) -> F64 { @high - @low }
-
-// Where the line crosses the rings' edges, as the viewer sees them.
-fn Line.cuts(self, slant: Slant) -> List<F64> {
-  slant.cuts(slant.landing(@point), slant.landing(@way), @low, @high)
-}
-
-// Passes the ends of each piece between the cuts, and how far along it to aim, from 0 to 1.
-//
-// The piece that has the line's own point aims at that. Any other aims as far along itself as that
-// point is along the rest of the line, so rays that were evenly spread stay so.
-fn Line.each_piece(self, cuts: [F64], visit: fn(F64, F64, F64)) {
-  var from = @low
-  for index in 0..=cuts.size {
-    to = if index < cuts.size { cuts[index] } else { @high }
-    if from < to {
-      offset = if from <= 0.0 <= to {
-        -from / (to - from)
-      } else {
-        (-to).floor_mod(@length()) / (@length() - (to - from))
-      }
-
-      // A ray right on a cut could round into the next piece.
-      visit(from, to, offset.clamp(0.01, 0.99))
-    }
-
-    from = to
-  }
-}
-
-// A line in the view, as it lies on a solid body. `slant` is the rings as the sunlight meets them.
-type Track { line: Line, solid: Solid, toward_viewer: Vector, slant: read Slant }
-
-// A point on the body, and how far along the line it's seen.
-data Place { along: F64, point: Vector }
-
-// Returns none where the line is off the body.
-fn Track.at(self, along: F64) -> Place? {
-  Place { along, point: try @solid.facing_point(@line.at(along), @toward_viewer) }
-}
-
-// Where a place's sunlight meets the plane of the rings.
-fn Track.landing(self, place: Place) -> Vector { @slant.landing(place.point) }
-
-// As far as the line goes toward `end` before it leaves the body.
-fn Track.end_toward(self, end: F64) -> Place? {
-  @at(end) else @at(last_where(0.0, end, along => @at(along) is not none))
-}
-
-// Where the edges of the rings' shadows cross the track between two places, in order.
-fn Track.shadow_cuts(self, low: Place, high: Place) -> List<F64> {
-  inmost = @inmost_between(low, high)
-  near = @landing(inmost).length_squared()
-  var cuts = List<F64>()
-  for end in [low, high] {
-    for edge in @slant.edges_between(near, @landing(end).length_squared()) {
-      cuts.push(last_where(inmost.along, end.along, along => {
-        @at(along) is some(place) and @landing(place).length_squared() < edge
-      }))
-    }
-  }
-
-  cuts.sort_by(cut => cut)
-  cuts
-}
-
-// The place whose landing is nearest to the planet. Along a track, the landing may come closer and
-// then go out again.
-fn Track.inmost_between(self, low: Place, high: Place) -> Place {
-  (first, last) = (@landing(low), @landing(high))
-  heading = last - first
-  if first.dot(heading) < 0.0 < last.dot(heading) {
-    turn = last_where(low.along, high.along, along => {
-      @at(along) is some(place) and @landing(place).dot(heading) < 0.0
-    })
-
-    if @at(turn) is some(place) { return place }
-  }
-
-  if first.dot(heading) < 0.0 { high } else { low }
-}
-
-// A search along a line finds its answer to within one of this many steps.
-const search_steps = 1 << 28
-
-// The last place on the way from `from` to `to` where `holds` is true, given that it is at `from`.
-fn last_where(from: F64, to: F64, holds: fn(F64) -> Bool) -> F64 {
-  step = (to - from) / F64(search_steps)
-  from + step * F64(search_steps.partition_point(index => holds(from + step * F64(index + 1))))
 }

@@ -77,6 +77,8 @@ pub fn Solid.shades(self, point: Vector, toward_sun: Vector) -> Bool {
   @exit(point, toward_sun) is some(distance) and distance > 0.0
 }
 
+pub fn Solid.is_narrower_than(self, width: F64) -> Bool { 2.0 * @radius < width }
+
 // Which way is up, at a point on its surface.
 pub fn Solid.normal(self, point: Vector) -> Vector {
   @stretched(@stretched(point - @center)).normalize_or_zero()
