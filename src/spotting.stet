@@ -5,7 +5,7 @@
 import ./eclipses { Eclipse }
 import ./picture { Shape, Side }
 import ./rings { Slant }
-import ./sampling
+import ./sampling/square
 import ./scene { Scene }
 import ./sky { Vector }
 import ./solids { Body, Solid }
@@ -31,7 +31,7 @@ pub fn is_listed(view: Scene, side: Side, shape: Shape, eclipse: Eclipse) -> Boo
   var tiles: List<Tile> = [whole]
   while tiles.pop() is some(tile) {
     if tile.is_cut_off(side, shape) { continue }
-    if not may_show(view, sampling.bounds(view, side, tile.column, tile.row, tile.side), eclipse) {
+    if not may_show(view, square.bounds(view, side, tile.column, tile.row, tile.side), eclipse) {
       continue
     }
 

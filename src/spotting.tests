@@ -1,6 +1,7 @@
 import random
 import ./camera { Viewpoint }
 import ./model { random_viewpoint, wandering_planet }
+import ./sampling
 import ./span { Span }
 import ./timetable { Timetable }
 
@@ -64,7 +65,7 @@ test "no tile is dropped that has a pixel which counts toward the eclipse" (seed
     (column, row) = (at % side, at / side)
     for eclipse in sampling.expose(view, side, column, row).eclipses {
       for size in [1, 2, 4, 8, 16, 32, 64] {
-        corners = sampling.bounds(view, side, column - column % size, row - row % size, size)
+        corners = square.bounds(view, side, column - column % size, row - row % size, size)
         expect may_show(view, corners, eclipse)
       }
     }
