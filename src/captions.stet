@@ -1,6 +1,7 @@
 // The words that go with a view.
 import ./camera { Viewpoint }
 import ./eclipses { Eclipse, Sighting }
+import ./occasions { Occasion }
 import ./planet { Planet }
 import ./rings { Face }
 import ./scene { Scene }
@@ -10,9 +11,6 @@ import ./span
 import ./timetable { Event }
 
 pub data Caption { title: Text, facts: List<Text>, eclipses: List<Text> }
-
-// The day of a view, and any eclipse that it was chosen for.
-pub data Occasion { day: Day, found: Event? = none }
 
 // `index` counts the views from 0.
 pub fn Caption.new(

@@ -2,6 +2,7 @@
 import parallel
 import ./camera { Viewpoint }
 import ./eclipses { Eclipse }
+import ./occasions { Occasion, Plan }
 import ./picture { Shape, Side }
 import ./planet { Planet }
 import ./scene { Scene }
@@ -20,60 +21,56 @@ const events_at_once = 64
 // All that a view depends on, apart from its day.
 pub data Observer { world: read Planet, viewpoint: Viewpoint, side: Side, shape: Shape = :square }
 
-// An eclipse, and the day of the view that shows it.
-pub data Showing { event: Event, day: Day }
-
-pub data Findings { shown: List<Showing> = [], passed_over: Size = 0 }
-
-// The view has the eclipse that it's named for, and no moons that overlap.
-spec fn Observer.confirms(self, showing: Showing) -> Bool {
-  picture.shows(Scene(@world, @viewpoint, showing.day), @side, @shape, showing.event.eclipse)
-    and sky.overlapping_moons(@world.moons, showing.day) is none
+// The view is named for an eclipse that it has, and has no moons that overlap.
+spec fn Observer.confirms(self, occasion: Occasion) -> Bool {
+  occasion.found is some(event)
+    and picture.shows(Scene(@world, @viewpoint, occasion.day), @side, @shape, event.eclipse)
+    and sky.overlapping_moons(@world.moons, occasion.day) is none
 }
 
 // Takes the span's eclipses in order, until `wanted` of them have been shown.
-pub fn Observer.find(self, sought: [Eclipse], days: Span, wanted: Size) -> Findings {
+pub fn Observer.find(self, sought: [Eclipse], days: Span, wanted: Size) -> Plan {
   require wanted > 0
   proved require timetable.can_time(@world)
 
-  claim result.shown.size <= wanted
-  claim every showing in result.shown { @confirms(showing) }
+  claim result.occasions.size <= wanted
+  claim every occasion in result.occasions { @confirms(occasion) }
 
-  var findings = Findings {}, table = Timetable(@world, sought, days), limit = days.start
+  var plan = Plan {}, table = Timetable(@world, sought, days), limit = days.start
   while limit <= days.end + 1.0 {  // A start can round to just past the span's end.
     limit += days_at_once
     events = table.take_until(limit)
     for batch in events.chunks(events_at_once) {
-      @look_for(batch, wanted, edit findings)
-      if findings.shown.size == wanted { return findings }
+      @look_for(batch, wanted, edit plan)
+      if plan.occasions.size == wanted { return plan }
     }
   }
 
-  findings
+  plan
 }
 
-fn Observer.look_for(self, events: [Event], wanted: Size, edit findings: Findings) {
-  proved require findings.shown.size <= wanted
-  proved require every showing in findings.shown { @confirms(showing) }
+fn Observer.look_for(self, events: [Event], wanted: Size, edit plan: Plan) {
+  proved require plan.occasions.size <= wanted
+  proved require every occasion in plan.occasions { @confirms(occasion) }
 
-  claim findings.shown.size <= wanted
-  claim every showing in findings.shown { @confirms(showing) }
+  claim plan.occasions.size <= wanted
+  claim every occasion in plan.occasions { @confirms(occasion) }
 
   moments = parallel.map(events, event => @first_moment(event))
   for index, event in events {
-    if findings.shown.size == wanted { return }
+    if plan.occasions.size == wanted { return }
 
     if moments[index] is some(day) {
-      findings.shown.push(Showing { event, day })
+      plan.occasions.push(Occasion { day, found: event })
     } else {
-      findings.passed_over += 1
+      plan.passed_over += 1
     }
   }
 }
 
 // The first of an event's five moments whose view shows it.
 fn Observer.first_moment(self, event: Event) -> Day? {
-  claim if result is some(day) { @confirms(Showing { event, day }) }
+  claim if result is some(day) { @confirms(Occasion { day, found: event }) }
   claim identical(
     result,
     @try_moment(event, 5)

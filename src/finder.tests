@@ -3,9 +3,9 @@ import ./model { random_viewpoint, wandering_planet }
 import ./planet { Moon }
 
 // Times the whole span first, and draws the whole view for each moment that it tries.
-fn plain_find(observer: Observer, days: Span, wanted: Size) -> Findings {
+fn plain_find(observer: Observer, days: Span, wanted: Size) -> Plan {
   Observer { world, viewpoint, side, shape } = observer
-  var findings = Findings {}, table = Timetable(world, timetable.moon_eclipses(world), days)
+  var plan = Plan {}, table = Timetable(world, timetable.moon_eclipses(world), days)
   for event in table.take_until(2e6) {
     Span { start, end } = event.days
     moments = [0.5, 0.3, 0.7, 0.1, 0.9].map(share => (start + share * (end - start)).round_to(4))
@@ -16,15 +16,15 @@ fn plain_find(observer: Observer, days: Span, wanted: Size) -> Findings {
     })
 
     if chosen is some(day) {
-      findings.shown.push(Showing { event, day })
+      plan.occasions.push(Occasion { day, found: event })
     } else {
-      findings.passed_over += 1
+      plan.passed_over += 1
     }
 
-    if findings.shown.size == wanted { break }
+    if plan.occasions.size == wanted { break }
   }
 
-  findings
+  plan
 }
 
 test "a search finds what a plain one does" {
@@ -41,10 +41,10 @@ test "a search finds what a plain one does" {
 
     observer = Observer { world: slow, viewpoint: random_viewpoint(edit rng, field: 4.0), side: 16 }
     (days, wanted) = (Span { start: 10.0 * rng.float(), end: 35.0 }, 1 + rng.below(9))
-    findings = observer.find(timetable.moon_eclipses(slow), days, wanted)
-    expect findings == plain_find(observer, days, wanted)
-    shown_count += findings.shown.size
-    passed_count += findings.passed_over
+    plan = observer.find(timetable.moon_eclipses(slow), days, wanted)
+    expect plan == plain_find(observer, days, wanted)
+    shown_count += plan.occasions.size
+    passed_count += plan.passed_over
   }
 
   expect shown_count > 20 and passed_count > 10
@@ -59,9 +59,9 @@ test "a round picture's search takes no moment whose shadow is only in a corner"
     viewpoint = random_viewpoint(edit rng, field: 1.0 + rng.float())
     (square, days) = (Observer { world, viewpoint, side: 16 }, Span { start: 0.0, end: 1.0 })
     round = Observer { ..square, shape: :round }
-    findings = round.find(timetable.moon_eclipses(world), days, 3)
-    expect findings == plain_find(round, days, 3)
-    if findings != square.find(timetable.moon_eclipses(world), days, 3) { changed_count += 1 }
+    plan = round.find(timetable.moon_eclipses(world), days, 3)
+    expect plan == plain_find(round, days, 3)
+    if plan != square.find(timetable.moon_eclipses(world), days, 3) { changed_count += 1 }
   }
 
   expect changed_count > 3
@@ -82,8 +82,7 @@ test "a moment is skipped if any two moons overlap, and the others are tried in 
   world = Planet { name: "P", tilt: 0.0, year: 360.0, moons }
   viewpoint = Viewpoint { azimuth: 20.0, elevation: 0.0, field: 1.5 }
   sought = [Eclipse { caster: :moon(0), receiver: :globe }]
-  findings =
-    Observer { world, viewpoint, side: 32 }.find(sought, Span { start: 9.205, end: 9.255 }, 12)
-  expect findings.shown.map(showing => F64(showing.day)) == moments[skipped..].first_items(1)
-  expect findings.passed_over == skipped / 5
+  plan = Observer { world, viewpoint, side: 32 }.find(sought, Span { start: 9.205, end: 9.255 }, 12)
+  expect plan.occasions.map(occasion => F64(occasion.day)) == moments[skipped..].first_items(1)
+  expect plan.passed_over == skipped / 5
 }

@@ -7,10 +7,11 @@ import io
 import system
 import ./camera { Viewpoint }
 import ./canvas
-import ./captions { Caption, Occasion }
+import ./captions { Caption }
 import ./eclipses { Eclipse }
 import ./finder { Observer }
 import ./guides { Guides }
+import ./occasions { Occasion, Plan }
 import ./picture
 import ./planet { Planet }
 import ./plate { Panel }
@@ -133,38 +134,27 @@ fn Options.sought(self, world: Planet) -> List<Eclipse> {
   })
 }
 
-// The days to draw. With --find, it also counts the eclipses that were passed over.
-data Plan { days: List<Occasion>, passed_over: Size? = none }
-
 fn Options.plan(self, world: Planet) -> Plan {
   // A view is named for an eclipse only if its own picture has that shadow.
   claim if succeeds {
-    every occasion in result.days {
+    every occasion in result.occasions {
       if occasion.found is some(event) {
         picture.shows(Scene(world, @viewpoint(world), occasion.day), @size, @shape(), event.eclipse)
       }
     }
   }
 
-  claim if succeeds { (result.passed_over is not none) == @find }
-
   within = @span(world) else {
     days = if @days.is_empty() { span.days_around_year(world.year, @view_count()) } else { @days }
-    return Plan { days: days.map(day => Occasion { day }) }
+    return Plan.of_days(days)
   }
 
-  if not @find {
-    return Plan { days: within.spread(@view_count()).map(day => Occasion { day }) }
-  }
+  if not @find { return Plan.of_days(within.spread(@view_count())) }
 
   sought = @sought(world)
   check_periods(@planet, world)
   observer = Observer { world, viewpoint: @viewpoint(world), side: @size, shape: @shape() }
-  findings = observer.find(sought, within, @view_count())
-  Plan {
-    days: findings.shown.map(showing => Occasion { day: showing.day, found: showing.event }),
-    passed_over: findings.passed_over,
-  }
+  observer.find(sought, within, @view_count())
 }
 
 // The ways that a run can fail. A text is the message for the user.
@@ -246,7 +236,7 @@ fn run(options: Options) {
   // The panels are of the planet, viewpoint, days, size and shape that were given.
   claim before draw_panels(world, viewpoint, days, side, shape) {
     identical(viewpoint, options.viewpoint(world))
-      and (options.plan(world) returns plan and identical(days, plan.days[..]))
+      and (options.plan(world) returns plan and identical(days, plan.occasions[..]))
       and side == options.size
       and (shape == :round) == options.dome
       and any read_planet(file) returned given {
@@ -272,7 +262,9 @@ fn run(options: Options) {
 
   claim if succeeds {
     io.save returned _ and draw_panels.calls.size == 1 and any draw_panels returned panels {
-      any Options.plan returned plan { io.printed() == full_list(panels, plan.passed_over).bytes }
+      any Options.plan returned plan {
+        io.printed() == full_list(panels, if options.find { plan.passed_over } else { none }).bytes
+      }
     }
   }
 
@@ -296,15 +288,16 @@ fn run(options: Options) {
   }
 
   plan = options.plan(world)
-  if plan.days.is_empty() {
-    print_list(full_list([], plan.passed_over))
+  passed_over: Size? = if options.find { plan.passed_over } else { none }
+  if plan.occasions.is_empty() {
+    print_list(full_list([], passed_over))
     fail Failure.none_shown
   }
 
-  check_moons_apart(options.planet, world, plan.days)
+  check_moons_apart(options.planet, world, plan.occasions)
 
   viewpoint = options.viewpoint(world)
-  panels = draw_panels(world, viewpoint, plan.days, options.size, options.shape())
+  panels = draw_panels(world, viewpoint, plan.occasions, options.size, options.shape())
   file = if options.dome {
     canvas.ppm(options.size, options.size, panels[0].picture.pixels)
   } else {
@@ -314,7 +307,7 @@ fn run(options: Options) {
 
   io.save(options.out.path(), file) catch e { fail Failure.write_failed("{e}") }
 
-  print_list(full_list(panels, plan.passed_over))
+  print_list(full_list(panels, passed_over))
 }
 
 fn report_error(exit_code: u8, message: Str) -> u8 {
