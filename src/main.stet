@@ -8,181 +8,20 @@ import system
 import ./camera { Viewpoint }
 import ./canvas
 import ./captions { Caption }
-import ./eclipses { Eclipse }
-import ./finder { Observer }
+import ./failure { Failure }
 import ./guides { Guides }
-import ./occasions { Occasion, Plan }
+import ./moon_checks
+import ./occasions { Occasion }
+import ./options { Options }
 import ./picture
 import ./planet { Planet }
+import ./planner
 import ./plate { Panel }
 import ./scene { Scene }
-import ./sky { Day }
-import ./solids { Body }
-import ./span { Span }
-import ./timetable
-
-// The whole plate is held in memory, and this much of it takes about a minute to trace.
-const max_traced_pixels = 100_000_000
-
-// Draws a ringed planet through its year, and lists the eclipses in each view.
-data Options {
-  planet: cli.File,  // a JSON file that describes the planet
-  out: cli.File,     // where to save the plate, as a PPM picture
-  dome: Bool,        // save just one view, as a circle with black corners and no lettering
-  // show N days, evenly spread over the span (default: 12, or 1 with --dome) (1 to 1000)
-  views: Int?,
-  days: List<Day>,  // show this day, counted from the northern spring equinox
-  from: Day?,  // start the span on this day (default: 0)
-  to: Day?,  // end the span on this day (default: a year after its start)
-  find: Bool,  // show the first N eclipses of or by moons that can be seen in the span
-  of: Text?,  // find only this body's shadow: a moon, "the globe" or "the rings"
-  on: Text?,  // find only shadows on this body
-  size: picture.Side = 480,  // the width of each view
-  azimuth: planet.Angle = 40.0,  // stand this far along the Sun's path from its place on day 0
-  elevation: planet.Latitude = 35.0,  // stand this far above the planet's orbit
-  follow_sun: Bool,  // count the azimuth from the Sun's place on each day
-  // show this far from the planet's center (default: the rings and near moons)
-  field: camera.Field?,
-}
-  // The counts are limited here and not by their types, so that --dome's reason comes first.
-  where not dome or ((views else 1) <= 1 and days.size <= 1),
-    "--dome holds one view, so it can't go with --views above 1 or with more than one --day",
-    1 <= (views else 1) <= max_views, "--views must be 1 to 1000",
-    days.size <= max_views, "--day: can be given at most 1,000 times",
-    views is none or days.is_empty(), "give --views or --day, but not both",
-    days.is_empty() or (not find and from is none and to is none),
-    "--day can't go with --find, --from or --to",
-    find or (of is none and on is none), "--of and --on need --find"
-
-Options is cli.Cli {
-  planet as "PLANET"
-  out as "-o --out PLATE"
-  views as "-n --views N"
-  days as "-d --day DAY"
-  from as "--from DAY"
-  to as "--to DAY"
-  of as "--of NAME"
-  on as "--on NAME"
-  size as "-s --size PIXELS"
-  azimuth as "--azimuth DEGREES"
-  elevation as "--elevation DEGREES"
-  field as "--field RADII"
-}
-
-const max_views = 1000
-
-type ViewCount = Int where 1 <= it <= max_views
-
-fn Options.viewpoint(self, world: Planet) -> Viewpoint {
-  Viewpoint {
-    azimuth: @azimuth,
-    elevation: @elevation,
-    follows_sun: @follow_sun,
-    field: @field else camera.fitting_field(world),
-  }
-}
-
-fn Options.view_count(self) -> ViewCount {
-  if not @days.is_empty() { return @days.size }
-
-  @views else if @dome { 1 } else { 12 }
-}
-
-fn Options.shape(self) -> picture.Shape {
-  if @dome { :round } else { :square }
-}
-
-// Returns none if no option asks for a span.
-fn Options.span(self, world: Planet) -> Span? {
-  if not @find and @from is none and @to is none { return none }
-
-  start = (@from else 0.0).abs()  // -0 would be printed with its sign.
-  end: F64 = @to else (start + world.year)
-  if end > F64(span.last_day) {
-    fail Failure.bad_input(
-      "the span can't end past day {span.last_day.with_commas()}, but it ends on day {end}"
-    )
-  }
-
-  if end <= start { fail Failure.bad_input("the span must end after it starts") }
-
-  Span { start, end }
-}
-
-// Returns none if no name was given.
-fn body_named(world: Planet, given: Text?) -> Body? {
-  name = try given
-  timetable.bodies(world).first_where(body => captions.name(world, body) == name)
-    else fail Failure.bad_input("the planet has nothing that's named \"{name}\"")
-}
-
-// The eclipses that --of and --on keep.
-fn Options.sought(self, world: Planet) -> List<Eclipse> {
-  (of, on) = (body_named(world, @of), body_named(world, @on))
-  if of is some(caster) and on is some(receiver) {
-    if caster == receiver {
-      fail Failure.bad_input("--of and --on can't name the same body")
-    }
-
-    if not (Eclipse { caster, receiver }).involves_moon() {
-      fail Failure.bad_input("--find looks only for eclipses that involve a moon")
-    }
-  }
-
-  timetable.moon_eclipses(world).filter(eclipse => {
-    (of is none or of == eclipse.caster) and (on is none or on == eclipse.receiver)
-  })
-}
-
-fn Options.plan(self, world: Planet) -> Plan {
-  // A view is named for an eclipse only if its own picture has that shadow.
-  claim if succeeds {
-    every occasion in result.occasions {
-      if occasion.found is some(event) {
-        picture.shows(Scene(world, @viewpoint(world), occasion.day), @size, @shape(), event.eclipse)
-      }
-    }
-  }
-
-  within = @span(world) else {
-    days = if @days.is_empty() { span.days_around_year(world.year, @view_count()) } else { @days }
-    return Plan.of_days(days)
-  }
-
-  if not @find { return Plan.of_days(within.spread(@view_count())) }
-
-  sought = @sought(world)
-  check_periods(@planet, world)
-  observer = Observer { world, viewpoint: @viewpoint(world), side: @size, shape: @shape() }
-  observer.find(sought, within, @view_count())
-}
-
-// The ways that a run can fail. A text is the message for the user.
-type Failure = none_shown | bad_input(Text) | write_failed(Text)
 
 fn read_planet(file: cli.File) -> Planet {
   source = io.read(file.path()) catch e { fail Failure.bad_input("{e}") }
   planet.parse(source) catch e { fail Failure.bad_input("{file}: {e}") }
-}
-
-// A search is refused for any moon that's too fast, even one that --of and --on leave out.
-fn check_periods(file: cli.File, world: Planet) {
-  claim succeeds == every moon in world.moons { moon.period >= 0.001 }
-
-  fast = world.moons.first_where(moon => moon.period < timetable.shortest_period) else return
-  fail Failure.bad_input(
-    "{file}: the moon {fast.name} has a `period` of {fast.period.without_exponent()} day, "
-      + "but --find needs at least {timetable.shortest_period}"
-  )
-}
-
-// Real moons can have orbits that cross, so only the days that are shown count.
-fn check_moons_apart(file: cli.File, world: Planet, days: [Occasion]) {
-  for Occasion { day, .. } in days {
-    (one, other) = sky.overlapping_moons(world.moons, day) else continue
-    names = "{world.moons[one].name} and {world.moons[other].name}"
-    fail Failure.bad_input("{file}: the moons {names} overlap on day {day}")
-  }
 }
 
 fn draw_panels(
@@ -236,7 +75,7 @@ fn run(options: Options) {
   // The panels are of the planet, viewpoint, days, size and shape that were given.
   claim before draw_panels(world, viewpoint, days, side, shape) {
     identical(viewpoint, options.viewpoint(world))
-      and (options.plan(world) returns plan and identical(days, plan.occasions[..]))
+      and (planner.plan_for(options, world) returns plan and identical(days, plan.occasions[..]))
       and side == options.size
       and (shape == :round) == options.dome
       and any read_planet(file) returned given {
@@ -262,7 +101,7 @@ fn run(options: Options) {
 
   claim if succeeds {
     io.save returned _ and draw_panels.calls.size == 1 and any draw_panels returned panels {
-      any Options.plan returned plan {
+      any planner.plan_for returned plan {
         io.printed() == full_list(panels, if options.find { plan.passed_over } else { none }).bytes
       }
     }
@@ -281,20 +120,15 @@ fn run(options: Options) {
     fail Failure.bad_input("the plate would overwrite the planet's file")
   }
 
-  if options.view_count() * options.size * options.size > max_traced_pixels {
-    fail Failure.bad_input(
-      "the views can't have more than {max_traced_pixels.with_commas()} pixels in all"
-    )
-  }
-
-  plan = options.plan(world)
+  options.check_pixel_count()
+  plan = planner.plan_for(options, world)
   passed_over: Size? = if options.find { plan.passed_over } else { none }
   if plan.occasions.is_empty() {
     print_list(full_list([], passed_over))
     fail Failure.none_shown
   }
 
-  check_moons_apart(options.planet, world, plan.occasions)
+  moon_checks.check_apart(options.planet, world, plan.occasions)
 
   viewpoint = options.viewpoint(world)
   panels = draw_panels(world, viewpoint, plan.occasions, options.size, options.shape())

@@ -4,7 +4,9 @@ import random
 import server/scenarios {
   CommandResult, check_all_or_nothing, read_file, read_file_bytes, run_command, write_file,
 }
+import ./eclipses { Eclipse }
 import ./model { Model, random_planet, random_viewpoint }
+import ./sky { Day }
 
 const plain = `{"name": "Plain", "tilt": 30, "year": 360}`
 const overturned = `{"name": "Plain", "tilt": 200, "year": 360}`
