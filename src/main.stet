@@ -5,66 +5,38 @@
 import cli
 import io
 import system
-import ./camera { Viewpoint }
-import ./canvas
-import ./captions { Caption }
+import ./drawing { Drawing, draw_dome, draw_plate }
 import ./failure { Failure }
-import ./guides { Guides }
+import ./listing { full_list }
 import ./moon_checks
-import ./occasions { Occasion }
+import ./occasions { Plan }
 import ./options { Options }
-import ./picture
 import ./planet { Planet }
 import ./planner
-import ./plate { Panel }
-import ./scene { Scene }
 
 fn read_planet(file: cli.File) -> Planet {
   source = io.read(file.path()) catch e { fail Failure.bad_input("{e}") }
   planet.parse(source) catch e { fail Failure.bad_input("{file}: {e}") }
 }
 
-fn draw_panels(
-  world: Planet,
-  viewpoint: Viewpoint,
-  days: [Occasion],
-  side: picture.Side,
-  shape: picture.Shape = :square,
-) -> List<Panel> {
-  // Each day has a panel, in order, whose caption is made from that panel's own picture.
-  claim result.size == days.size
-  claim every index, panel in result {
-    view = Scene(world, viewpoint, days[index].day)
-    identical(panel.picture, picture.render(view, side, shape))
-      and panel.caption == Caption(index, world, days[index], view, panel.picture.sightings)
-      and identical(panel.guides, Guides(world, viewpoint, view))
+// The options refuse several views for a dome, so its plan has just one.
+fn draw(options: Options, world: Planet, plan: Plan) -> Drawing {
+  proved require not options.dome or plan.occasions.size == 1
+
+  // The drawing is of the viewpoint, size and kind that were given.
+  claim result
+    == if options.dome {
+      draw_dome(world, options.viewpoint(world), plan.occasions[0], options.size)
+    } else {
+      draw_plate(world, options.viewpoint(world), plan.occasions, options.size)
+    }
+
+  viewpoint = options.viewpoint(world)
+  if options.dome {
+    draw_dome(world, viewpoint, plan.occasions[0], options.size)
+  } else {
+    draw_plate(world, viewpoint, plan.occasions, options.size)
   }
-
-  List.filled_by(days.size, index => {
-    view = Scene(world, viewpoint, days[index].day)
-    drawn = picture.render(view, side, shape)
-    caption = Caption(index, world, days[index], view, drawn.sightings)
-    Panel { picture: drawn, caption, guides: Guides(world, viewpoint, view) }
-  })
-}
-
-fn list_captions(panels: [Panel]) -> Text {
-  claim result == panels.map(panel => panel.caption.listing()).join("\n")
-
-  panels.map(panel => panel.caption.listing()).join("\n")
-}
-
-// All that a run prints.
-fn full_list(panels: [Panel], passed_over: Size?) -> Text {
-  claim if passed_over is none { result == list_captions(panels) }
-  claim if passed_over is some(count) and not panels.is_empty() {
-    result.bytes
-      == list_captions(panels).bytes + "\nShown: {panels.size}. Passed over: {count}.\n".bytes
-  }
-
-  count = passed_over else return list_captions(panels)
-  counts = "Shown: {panels.size}. Passed over: {count}.\n"
-  if panels.is_empty() { counts } else { "{list_captions(panels)}\n{counts}" }
 }
 
 fn print_list(list: Str) {
@@ -72,38 +44,24 @@ fn print_list(list: Str) {
 }
 
 fn run(options: Options) {
-  // The panels are of the planet, viewpoint, days, size and shape that were given.
-  claim before draw_panels(world, viewpoint, days, side, shape) {
-    identical(viewpoint, options.viewpoint(world))
-      and (planner.plan_for(options, world) returns plan and identical(days, plan.occasions[..]))
-      and side == options.size
-      and (shape == :round) == options.dome
+  // The drawing is of the planet that was read, on the days that the options ask for.
+  claim before draw(asked, world, plan) {
+    identical(asked, options)
+      and (planner.plan_for(options, world) returns planned and identical(plan, planned))
       and any read_planet(file) returned given {
         identical(file, options.planet) and identical(world, given)
       }
   }
 
-  // The plate or the dome picture that's saved and the list that's printed are of the same panels.
-  claim before plate.compose(_, _, panels, _) {
-    any draw_panels returned drawn { identical(panels, drawn) }
-  }
-
+  // The file that's saved and the list that's printed are of that one drawing.
   claim before io.save(_, bytes, _) {
-    if options.dome {
-      any draw_panels returned panels {
-        panels.size == 1
-          and bytes == canvas.ppm(options.size, options.size, panels[0].picture.pixels)
-      }
-    } else {
-      any plate.compose returned sheet { bytes == sheet.ppm() }
-    }
+    any draw returned drawn { bytes == drawn.file }
   }
 
   claim if succeeds {
-    io.save returned _ and draw_panels.calls.size == 1 and any draw_panels returned panels {
-      any planner.plan_for returned plan {
-        io.printed() == full_list(panels, if options.find { plan.passed_over } else { none }).bytes
-      }
+    io.save returned _ and draw.calls.size == 1 and any draw(_, _, plan) returned drawn {
+      io.printed()
+        == full_list(drawn.captions, if options.find { plan.passed_over } else { none }).bytes
     }
   }
 
@@ -130,18 +88,10 @@ fn run(options: Options) {
 
   moon_checks.check_apart(options.planet, world, plan.occasions)
 
-  viewpoint = options.viewpoint(world)
-  panels = draw_panels(world, viewpoint, plan.occasions, options.size, options.shape())
-  file = if options.dome {
-    canvas.ppm(options.size, options.size, panels[0].picture.pixels)
-  } else {
-    subtitle = captions.subtitle(world, viewpoint)
-    plate.compose(captions.title(world), subtitle, panels, options.size).ppm()
-  }
+  drawn = draw(options, world, plan)
+  io.save(options.out.path(), drawn.file) catch e { fail Failure.write_failed("{e}") }
 
-  io.save(options.out.path(), file) catch e { fail Failure.write_failed("{e}") }
-
-  print_list(full_list(panels, passed_over))
+  print_list(full_list(drawn.captions, passed_over))
 }
 
 fn report_error(exit_code: u8, message: Str) -> u8 {

@@ -4,7 +4,15 @@ import random
 import server/scenarios {
   CommandResult, check_all_or_nothing, read_file, read_file_bytes, run_command, write_file,
 }
+import ./camera { Viewpoint }
+import ./captions
+import ./drawing { draw_panels }
 import ./eclipses { Eclipse }
+import ./occasions { Occasion }
+import ./picture
+import ./plate
+import ./scene { Scene }
+import ./listing { list_captions }
 import ./model { Model, random_planet, random_viewpoint }
 import ./sky { Day }
 
@@ -16,15 +24,15 @@ fn with_tool(scene: fn()) {
   scenarios.run(main, autostart: false, files: files, scene)
 }
 
-fn draw(options: Str) -> CommandResult { run_command("plain.json -o p.ppm -s 16 {options}") }
+fn draw_plain(options: Str) -> CommandResult { run_command("plain.json -o p.ppm -s 16 {options}") }
 
 test "the views are spread over the year, or are of the days that were asked for" with scenarios {
   with_tool(() => {
-    expect draw("").stdout.count("Day") == 12
-    expect draw("--views 2").stdout.contains("2. Northern autumn equinox\n")
-    expect draw("--day 90").stdout.starts_with("1. Northern summer solstice\n")
-    expect draw("{each("-d 1 -n 2", "-d -1", "-d inf", "-n 0")}").exit_code == 2
-    expect draw("-d 1 ".repeat(1001)).stderr.contains("at most 1,000 times")
+    expect draw_plain("").stdout.count("Day") == 12
+    expect draw_plain("--views 2").stdout.contains("2. Northern autumn equinox\n")
+    expect draw_plain("--day 90").stdout.starts_with("1. Northern summer solstice\n")
+    expect draw_plain("{each("-d 1 -n 2", "-d -1", "-d inf", "-n 0")}").exit_code == 2
+    expect draw_plain("-d 1 ".repeat(1001)).stderr.contains("at most 1,000 times")
   })
 }
 
@@ -59,7 +67,7 @@ test "a plate that can't be saved is reported, and nothing is listed" with scena
 
 test "whatever fails, the plate is the old one or the new one" with scenarios {
   with_tool(() => {
-    expect draw("-d 90").exit_code == 0
+    expect draw_plain("-d 90").exit_code == 0
     check_all_or_nothing("plain.json -o p.ppm -s 16 -d 0")
   })
 }
@@ -92,7 +100,7 @@ test "the most extreme planets and viewpoints can be drawn" (high: [Bool; 14]) w
     """
   with_tool(() => {
     write_file("plain.json", source)
-    result = draw("--azimuth {v[10]} --elevation {v[11]} --field {v[12]} {v[13]}")
+    result = draw_plain("--azimuth {v[10]} --elevation {v[11]} --field {v[12]} {v[13]}")
     expect result.exit_code == 0 and result.stderr == "" and not result.stdout.contains("NaN")
   })
 }
@@ -186,7 +194,8 @@ test "the plate and the list are of the planet, days and viewpoint that were giv
   subtitle = "Its axis is tilted by 98°, and its year is 3600 days long. The viewer {viewer}."
   with_tool(() => {
     write_file("p.json", sample)
-    expect run_command("p.json -o p.ppm -s 20 {options}").stdout == list_captions(panels)
+    expect run_command("p.json -o p.ppm -s 20 {options}").stdout
+      == list_captions(panels.map(panel => panel.caption))
     expect read_file_bytes("p.ppm")
       == plate.compose("Seasons of Thalia", subtitle, panels, 20).ppm()
   })
@@ -199,7 +208,7 @@ test "two moons in the same place are refused" with scenarios {
       "plain.json",
       plain.replace("}", `, "moons": [{"name": "A", ` + moon + `, {"name": "B", ` + moon + "]}"),
     )
-    expect draw("-d 0") == CommandResult {
+    expect draw_plain("-d 0") == CommandResult {
       exit_code: 2,
       stderr: "seasons: plain.json: the moons A and B overlap on day 0\n",
     }
@@ -231,7 +240,7 @@ test "a planet is refused just when the model has two moons overlap in a view" w
       }
 
       write_file("plain.json", json.encode(world))
-      expect draw("-d {days[0]} -d {days[1]}").exit_code == if is_impossible { 2 } else { 0 }
+      expect draw_plain("-d {days[0]} -d {days[1]}").exit_code == if is_impossible { 2 } else { 0 }
       if is_impossible { refused_count += 1 }
     }
   })
@@ -245,7 +254,7 @@ test "a moon can't have the name of the globe or the rings" with scenarios {
   moon = "\{\"name\": \"{name}\", " + `"radius": 0.2, "orbit": 3, "period": 9}`
   with_tool(() => {
     write_file("plain.json", plain.replace("}", ", \"moons\": [{moon}]}"))
-    result = draw("-d 0")
+    result = draw_plain("-d 0")
     expect result.exit_code == if is_refused { 2 } else { 0 }
     expect result.stderr.contains(`a moon can't be named "the globe" or "the rings"`) == is_refused
   })
@@ -286,7 +295,9 @@ test "a span is a year from day 0 by default, and a day that's given isn't round
     ("-d -0 -d 1e-7 -d 2.50 -d 1e21", "0 0.0000001 2.5 1000000000000000000000"),
     ("-n 7", "0 51.4286 102.8571 154.2857 205.7143 257.1429 308.5714"),
   )
-  with_tool(() => { expect printed_days(draw(options).stdout).join(" ") == days })
+  with_tool(() => {
+    expect printed_days(draw_plain(options).stdout).join(" ") == days
+  })
 }
 
 fn expect_refusal(result: CommandResult, reason: Str) {
@@ -301,7 +312,7 @@ test "a bad span is refused with the reason" with scenarios {
     (each("--to 0", "--from 5 --to 5", "--from 5 --to 4"), "must end after it starts"),
     (each("--to 1000000.001", "--from 999640.001", "--from 1.7e308"), "past day 1,000,000"),
   )
-  with_tool(() => expect_refusal(draw(options + each("", " --find")), reason))
+  with_tool(() => expect_refusal(draw_plain(options + each("", " --find")), reason))
 }
 
 test "a search names each eclipse that it shows, and counts those that it passed over"
@@ -394,7 +405,8 @@ test "a search that shows nothing prints just its counts, and leaves the plate a
     expect read_file_bytes("p.ppm") is none
 
     write_file("p.ppm", "old")
-    expect draw("--find") == CommandResult { exit_code: 1, stdout: "Shown: 0. Passed over: 0.\n" }
+    expect draw_plain("--find")
+      == CommandResult { exit_code: 1, stdout: "Shown: 0. Passed over: 0.\n" }
     expect read_file("p.ppm") == "old"
   })
 }
@@ -505,7 +517,7 @@ test "--of keeps one caster, and --on one receiver" with scenarios {
   (option, count) = each(("--of Far", 10), ("--on Far", 11), (`--of "the globe"`, 11))
   with_tool(() => {
     write_file("plain.json", `{"name": "P", "year": 360, ` + far + "}")
-    expect draw("--find --from 1 --to 100 {from_sun} {option}").stdout
+    expect draw_plain("--find --from 1 --to 100 {from_sun} {option}").stdout
       == "Shown: 0. Passed over: {count}.\n"
   })
 }
@@ -657,7 +669,7 @@ test "the other refusals are the same with --dome or without" with scenarios {
     ("--to 0", "must end after it starts"),
     ("-o plain.json", "would overwrite"),
   )
-  with_tool(() => expect_refusal(draw(options + each("", " --dome")), reason))
+  with_tool(() => expect_refusal(draw_plain(options + each("", " --dome")), reason))
 }
 
 // The file of a dome picture that has an upright planet's equator across its middle.
@@ -688,8 +700,8 @@ test "a globe that's brown at every latitude has no stripes" with scenarios {
 test "the autumn equinox of a year of 365.25 days comes back from its printed day" with scenarios {
   with_tool(() => {
     write_file("plain.json", sample.replace("3600", "365.25"))
-    day = printed_days(draw("").stdout)[6]
-    expect draw("--day {day}").stdout == """
+    day = printed_days(draw_plain("").stdout)[6]
+    expect draw_plain("--day {day}").stdout == """
       1. Northern autumn equinox
         Day 182.625: Sun over the equator
         Rings: edge-on to the Sun, so dark
@@ -712,10 +724,10 @@ test "any views' printed days draw the same plate again, and print the same list
   )
   with_tool(() => {
     write_file("plain.json", json.encode(world))
-    (first, first_plate) = (draw(options), read_file_bytes("p.ppm"))
+    (first, first_plate) = (draw_plain(options), read_file_bytes("p.ppm"))
     days = printed_days(first.stdout)
     expect first.exit_code == 0
-    expect draw(days.map(printed => "-d {printed}").join(" ")) == first
+    expect draw_plain(days.map(printed => "-d {printed}").join(" ")) == first
     expect read_file_bytes("p.ppm") == first_plate
   })
 }

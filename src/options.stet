@@ -74,6 +74,8 @@ pub fn Options.view_count(self) -> ViewCount {
 }
 
 pub fn Options.shape(self) -> picture.Shape {
+  claim (result == :round) == @dome
+
   if @dome { :round } else { :square }
 }
 
