@@ -1,8 +1,9 @@
 import random
 import ./eclipses { Sighting }
-import ./model { Model, random_viewpoint, wandering_planet }
+import ./model { Model }
 import ./picture
 import ./planet { Ring }
+import ./random_inputs { random_viewpoint, wandering_planet }
 import ./scene { Scene }
 import ./solids { Body }
 

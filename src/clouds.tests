@@ -2,7 +2,9 @@ import colors { Color }
 import random
 import vectors
 import ./camera { Viewpoint }
-import ./model { cloud_color, difference, given_color }
+import ./canvas { Pixel }
+import ./measures { difference, levels_apart }
+import ./model { cloud_color, given_color }
 import ./picture
 import ./scene { Scene }
 
@@ -88,15 +90,14 @@ fn described_again(edit rng: random.Rng, world: Planet) -> Planet {
   Planet { ..hidden, bands: hidden.bands + pieces }
 }
 
-fn levels(world: Planet, day: F64) -> List<u8> {
+fn pixels_of(world: Planet, day: F64) -> List<Pixel> {
   viewpoint = Viewpoint { azimuth: 20.0, elevation: 0.0, follows_sun: true, field: 1.0 }
-  drawn = picture.render(Scene(world, viewpoint, day), 24)
-  drawn.pixels.flat_map(pixel => [pixel.red, pixel.green, pixel.blue])
+  picture.render(Scene(world, viewpoint, day), 24).pixels
 }
 
 test "two descriptions that give every latitude the same color draw the same globe" (seed: u32) {
   var rng = random.new(seed)
   (world, day) = (banded_planet(edit rng), 4.0 * rng.float())
-  again = levels(described_again(edit rng, world), day)
-  for at, level in levels(world, day) { expect (Int(level) - Int(again[at])).abs() <= 1 }
+  again = pixels_of(described_again(edit rng, world), day)
+  for at, pixel in pixels_of(world, day) { expect levels_apart(pixel, again[at]) <= 1 }
 }

@@ -1,6 +1,6 @@
 import random
-import ./model { random_viewpoint, wandering_planet }
 import ./planet { Moon }
+import ./random_inputs { random_viewpoint, wandering_planet }
 
 // Times the whole span first, and draws the whole view for each moment that it tries.
 fn plain_find(observer: Observer, days: Span, wanted: Size) -> Plan {

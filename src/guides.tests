@@ -1,7 +1,8 @@
 import colors
 import random
-import ./model { Model, random_planet, random_viewpoint }
+import ./model { Model }
 import ./planet { Moon }
+import ./random_inputs { random_planet, random_viewpoint }
 
 const sideways = Planet { name: "P", tilt: 90.0, year: 360.0 }
 

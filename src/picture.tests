@@ -4,10 +4,10 @@ import shading { Rgb }
 import ./camera { Viewpoint }
 import ./canvas { Pixel }
 import ./eclipses { Eclipse }
-import ./model {
-  Light, Model, colorful_planet, difference, random_planet, random_rings, random_viewpoint,
-}
+import ./measures { difference, green_light, is_no_brighter_than, levels_apart, one_level }
+import ./model { Light, Model }
 import ./planet { Moon, Planet, Ring }
+import ./random_inputs { any_scale, colorful_planet, random_planet, random_rings, random_viewpoint }
 import ./sky
 import ./solids { Body }
 import ./span
@@ -19,7 +19,7 @@ fn view_from(world: Planet, azimuth: F64, elevation: F64, day: F64 = 0.0) -> Pic
   render(Scene(world, Viewpoint { azimuth, elevation, field: 3.0 }, day), 60)
 }
 
-fn Picture.green(self, x: Int, y: Int) -> u8 { @pixels[y * @side + x].green }
+fn Picture.green_level(self, x: Int, y: Int) -> u8 { @pixels[y * @side + x].green }
 
 // The width and the height of what isn't sky.
 fn Picture.extent(self) -> (Int, Int) {
@@ -35,10 +35,10 @@ test "the globe is flattened along its axis" {
 
 test "the side that faces the Sun is lit, and the other is dim but not black" {
   spring = view_from(upright, -90.0, 0.0)
-  expect spring.green(36, 30) > 140 and 0 < spring.green(24, 30) < 40
+  expect spring.green_level(36, 30) > 140 and 0 < spring.green_level(24, 30) < 40
 
   autumn = view_from(upright, -90.0, 0.0, day: 180.0)
-  expect autumn.green(24, 30) > 140 and 0 < autumn.green(36, 30) < 40
+  expect autumn.green_level(24, 30) > 140 and 0 < autumn.green_level(36, 30) < 40
 }
 
 fn ringed(tilt: F64, opacity: F64) -> Planet {
@@ -48,7 +48,9 @@ fn ringed(tilt: F64, opacity: F64) -> Planet {
 test "the globe's shadow falls on the rings, away from the Sun" {
   // At midsummer, from above, the Sun is to the right.
   view = view_from(ringed(20.0, 0.8), 0.0, 90.0, day: 90.0)
-  expect view.green(48, 30) > 110 and view.green(30, 12) > 110 and 0 < view.green(12, 30) < 40
+  expect view.green_level(48, 30) > 110
+    and view.green_level(30, 12) > 110
+    and 0 < view.green_level(12, 30) < 40
 }
 
 test "the rings' shadow falls on the winter hemisphere, and is darker for a denser ring" {
@@ -57,7 +59,7 @@ test "the rings' shadow falls on the winter hemisphere, and is darker for a dens
     view_from(ringed(20.0, opacity), 90.0, -20.0, day: 90.0)
   }) else panic("three views")
 
-  expect bare.green(30, 33) > thin.green(30, 33) > dense.green(30, 33)
+  expect bare.green_level(30, 33) > thin.green_level(30, 33) > dense.green_level(30, 33)
   expect bare.pixels[..30 * 60] == dense.pixels[..30 * 60]
 }
 
@@ -79,13 +81,13 @@ test "the unlit face is drawn darker than the lit one, and has no sunlight if it
     (x, y) = (at % 60, at / 60)
     if F64(x - 30).hypot(F64(y - 30)) < 12.0 { continue }  // the globe
 
-    expect sunless.green(x, y) <= unlit.green(x, y) <= lit.green(x, y)
+    expect sunless.green_level(x, y) <= unlit.green_level(x, y) <= lit.green_level(x, y)
     if opacity == 1.0 { expect unlit.pixels[at] == sunless.pixels[at] }
-    if unlit.green(x, y) < lit.green(x, y) { darker_count += 1 }
+    if unlit.green_level(x, y) < lit.green_level(x, y) { darker_count += 1 }
   }
 
   expect darker_count > 0
-  expect (unlit.green(30, 10) > sunless.green(30, 10)) == (opacity < 1.0)
+  expect (unlit.green_level(30, 10) > sunless.green_level(30, 10)) == (opacity < 1.0)
 }
 
 test "an opaque ring lets no sunlight through to the globe" {
@@ -97,14 +99,14 @@ test "an opaque ring lets no sunlight through to the globe" {
   // A moon as large as the planet shows what no sunlight looks like.
   blocker = Moon { ..moon(9.0, 0.0, radius: 1.0), inclination: 30.0 }
   dark = render(Scene(Planet { ..wide, rings: [], moons: [blocker] }, viewpoint, 90.0), 16)
-  expect shaded.pixels == dark.pixels and shaded.green(8, 8) < 40
+  expect shaded.pixels == dark.pixels and shaded.green_level(8, 8) < 40
   expect shaded.sightings.map(seen => seen.pixel_count) == [16 * 16]
 }
 
 test "the globe shows through a thin ring, and hides the far side of a dense one" {
   (bare, dense) = (view_from(upright, 0.0, 15.0), view_from(ringed(0.0, 1.0), 0.0, 15.0))
-  expect bare.green(30, 35) > view_from(ringed(0.0, 0.2), 0.0, 15.0).green(30, 35) > 100
-  expect dense.green(30, 35) < 40 and dense.green(30, 25) == bare.green(30, 25)
+  expect bare.green_level(30, 35) > view_from(ringed(0.0, 0.2), 0.0, 15.0).green_level(30, 35) > 100
+  expect dense.green_level(30, 35) < 40 and dense.green_level(30, 25) == bare.green_level(30, 25)
 }
 
 test "at an equinox, edge-on rings leave exactly the picture of a planet with none" (degrees: u8) {
@@ -143,8 +145,7 @@ test "from anywhere in their plane, the rings only darken pixels, and only those
     bare = render(Scene(Planet { ..world, rings: [] }, viewpoint, day), side)
     drawn = render(view, side)
     for at, pixel in drawn.pixels {
-      Pixel { red, green, blue } = bare.pixels[at]
-      expect pixel.red <= red and pixel.green <= green and pixel.blue <= blue
+      expect is_no_brighter_than(pixel, bare.pixels[at])
 
       spot = sampling.expose(view, side, at % side, at / side)
       if spot.eclipses.any(eclipse => eclipse.caster == :rings) {
@@ -177,7 +178,7 @@ test "the shadow of edge-on rings is listed with just the pixels that they chang
 
 test "nearly closed rings are an unbroken line, and not a row of dots" {
   view = view_from(ringed(each(10.0, 26.7, 45.0), 1.0), each(0.05, 0.2, 1.0), 0.0, day: 90.0)
-  columns = List.filled_by(60, x => List.filled_by(60, y => view.green(x, y)).max() else 0)
+  columns = List.filled_by(60, x => List.filled_by(60, y => view.green_level(x, y)).max() else 0)
 
   // The sunlit arm is on the right.
   tip = columns.find_last_where(level => level > 0) else panic("a blank picture")
@@ -201,15 +202,15 @@ test "a moon is drawn in front of the globe, and hidden behind it" {
 }
 
 test "a moon's shadow falls on the globe" {
-  expect view_from(upright, 0.0, 45.0).green(30, 37) > 150
-  expect view_from(with_moons([moon(9.0, 0.0)]), 0.0, 45.0).green(30, 37) < 40
+  expect view_from(upright, 0.0, 45.0).green_level(30, 37) > 150
+  expect view_from(with_moons([moon(9.0, 0.0)]), 0.0, 45.0).green_level(30, 37) < 40
 }
 
 test "a moon goes dark in the shadow of the globe, or of another moon" {
   // From above, with the Sun at the bottom. These pixels are on the moon's sunward side.
-  expect view_from(with_moons([moon(2.0, 180.0)]), 0.0, 90.0).green(30, 11) < 40
-  expect view_from(with_moons([moon(2.0, 0.0)]), 0.0, 90.0).green(30, 51) > 100
-  expect view_from(with_moons([moon(2.0, 0.0), moon(9.0, 0.0)]), 0.0, 90.0).green(30, 51) < 40
+  expect view_from(with_moons([moon(2.0, 180.0)]), 0.0, 90.0).green_level(30, 11) < 40
+  expect view_from(with_moons([moon(2.0, 0.0)]), 0.0, 90.0).green_level(30, 51) > 100
+  expect view_from(with_moons([moon(2.0, 0.0), moon(9.0, 0.0)]), 0.0, 90.0).green_level(30, 51) < 40
 }
 
 // Each eclipse that's listed, as its caster and its receiver.
@@ -289,7 +290,7 @@ fn compare_with_moon_shadow(tilt: u8, day: u8, azimuth: u8, elevation: i8) {
   bare = view_from(world, around, above, F64(day))
   shaded = view_from(Planet { ..world, moons: [far] }, around, above, F64(day))
   expect sky.toward_sun(world, F64(day)).dot(sky.moon_position(far, F64(day))) > 999.0
-  expect List.filled_by(3600, at => at).all(at => shaded.pixels[at].green <= bare.pixels[at].green)
+  for at, pixel in shaded.pixels { expect is_no_brighter_than(pixel, bare.pixels[at]) }
 }
 
 test "from the Sun, only a translucent ring's shadow is ever seen" {
@@ -378,9 +379,6 @@ test "from the Sun, rounding at an outline makes no eclipse" {
   }
 }
 
-// The light that a level stands for, before gamma.
-fn light_of(level: u8) -> F64 { F64(shading.srgb(u32(level)).b) }
-
 test "each 3° of a narrow ring has within a quarter of the average light" {
   ring = Ring { inner: 2.0, outer: 2.0 + each(0.001, 0.0003), opacity: 0.8 }
   viewpoint = Viewpoint { azimuth: 90.0, elevation: 0.0, field: 2.2 }
@@ -390,7 +388,7 @@ test "each 3° of a narrow ring has within a quarter of the average light" {
     (x, y) = (F64(at % 480) - 239.5, F64(at / 480) - 239.5)
     if x.hypot(y) < 150.0 { continue }  // the globe
     stretch = (y.atan2(x).to_degrees().floor_mod(360.0) / 3.0).floor().to_int() else panic("finite")
-    stretches[stretch] += light_of(pixel.green)
+    stretches[stretch] += green_light(pixel)
   }
 
   average = stretches.sum() / 120.0
@@ -422,10 +420,6 @@ fn average_of(lights: [Rgb]) -> Rgb {
   var total = shading.black
   for light in lights { total += light }
   total / F32(lights.size)
-}
-
-fn levels_apart(a: Pixel, b: Pixel) -> Int {
-  max((Int(a.red) - b.red).abs(), max((Int(a.green) - b.green).abs(), (Int(a.blue) - b.blue).abs()))
 }
 
 // The shadows that darken a pixel by two levels or more, and do so over at least a seventh of it.
@@ -553,10 +547,6 @@ test "a moon's shadow that's lost in an opaque ring's is neither drawn nor liste
   expect view.pixels == view_from(world, 90.0, -20.0, day: 90.0).pixels
 }
 
-fn Pixel.is_no_brighter_than(self, other: Pixel) -> Bool {
-  @red <= other.red and @green <= other.green and @blue <= other.blue
-}
-
 test "among the rings' shadows, a far moon only darkens pixels, and only those that count for it" {
   set_time_limit(120s)
   var rng = random.new(13), shared_count = 0
@@ -577,7 +567,7 @@ test "among the rings' shadows, a far moon only darkens pixels, and only those t
     view = Scene(Planet { ..world, moons: [far] }, viewpoint, day)
     for at, spot in expose_all(view, 16, :square) {
       if spot.eclipses.any(eclipse => eclipse.caster == :moon(0)) {
-        expect spot.pixel.is_no_brighter_than(bare.pixels[at])
+        expect is_no_brighter_than(spot.pixel, bare.pixels[at])
         if spot.eclipses.any(eclipse => eclipse.caster == :rings) { shared_count += 1 }
       } else {
         expect spot.pixel == bare.pixels[at]
@@ -595,8 +585,8 @@ test "as a moon's shadow slides through a ring's, neither makes a pixel brighter
     moons: List<Moon> = [far_moon_at_midsummer(0.37 + 0.004 * F64(step))]
     ringless = view_from(Planet { ..world, rings: [], moons }, 90.0, elevation, day: 90.0)
     for at, pixel in view_from(Planet { ..world, moons }, 90.0, elevation, day: 90.0).pixels {
-      expect pixel.is_no_brighter_than(moonless.pixels[at])
-      expect pixel.is_no_brighter_than(ringless.pixels[at])
+      expect is_no_brighter_than(pixel, moonless.pixels[at])
+      expect is_no_brighter_than(pixel, ringless.pixels[at])
     }
   }
 }
@@ -616,9 +606,9 @@ test "however narrow a moon's shadow is, it takes from each pixel what the model
   for _ in 0..200 {
     // The moon is from a fiftieth of a pixel wide to a whole one, and it's out of the view. Its
     // shadow is a speck on the globe, or a streak on the rings that's longer the lower the Sun is.
-    tilt = 0.5 * 60.0.pow(rng.float())
+    tilt = any_scale(edit rng, 0.5, 30.0)
     far = Moon {
-      ..moon(1000.0, 0.14 * rng.float(), radius: 0.125 * 0.02.pow(rng.float())),
+      ..moon(1000.0, 0.14 * rng.float(), radius: any_scale(edit rng, 0.125, 0.0025)),
       inclination: tilt,
     }
 
@@ -645,9 +635,8 @@ test "however narrow a moon's shadow is, it takes from each pixel what the model
           .sum()
       }) / 4181.0
 
-      taken = light_of(unshaded.green) - light_of(spots[at].pixel.green)
-      one_level = light_of(unshaded.green + 1) - light_of(unshaded.green)
-      expect (taken - lost).abs() <= one_level + lost / 4.0
+      taken = green_light(unshaded) - green_light(spots[at].pixel)
+      expect (taken - lost).abs() <= one_level(unshaded) + lost / 4.0
 
       counted = spots[at].eclipses.filter(eclipse => eclipse.caster == :moon(0))
       expect counted.is_empty() == (spots[at].pixel == unshaded)
@@ -672,7 +661,7 @@ test "a globe or a moon that's smaller than a pixel has the model's light, and i
     // The globe is from a tenth of a pixel wide to a whole one, and its moons keep close by it.
     world = Planet { ..colorful_planet(edit rng), rings: [] }
     (day, side) = (100.0 * rng.float(), 16 + rng.below(2))
-    field = F64(side) * 10.0.pow(rng.float())
+    field = any_scale(edit rng, F64(side), F64(10 * side))
     viewpoint = random_viewpoint(edit rng, field)
     plain = Model(world, viewpoint, day)
     for at, spot in expose_all(Scene(world, viewpoint, day), side, :square) {

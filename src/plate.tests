@@ -1,4 +1,5 @@
 import ./camera { Viewpoint }
+import ./measures { levels_apart }
 import ./planet { Moon, Planet }
 import ./scene { Scene }
 
@@ -47,13 +48,6 @@ test "the plate grows by a line for each eclipse" {
 // A pixel that isn't black.
 data Mark { x: Int, y: Int, pixel: Pixel }
 
-// The edge of a stroke can round to the next level when it's drawn in another place.
-fn Mark.is_like(self, other: Pixel) -> Bool {
-  [(@pixel.red, other.red), (@pixel.green, other.green), (@pixel.blue, other.blue)].all(
-    ((a, b)) => (Int(a) - b).abs() <= 1
-  )
-}
-
 fn Canvas.marks(self) -> List<Mark> {
   var marks = List<Mark>()
   for y in 0..@height {
@@ -67,8 +61,11 @@ fn Canvas.marks(self) -> List<Mark> {
 
 // Rubs out the marks of `piece`, if they're all there with its corner at `left` and `top`.
 fn Canvas.rub_out(edit self, piece: [Mark], left: Int, top: Int) -> Bool {
-  is_there =
-    piece.all(mark => top + mark.y < @height and mark.is_like(@at(left + mark.x, top + mark.y)))
+  // The edge of a stroke can round to the next level when it's drawn in another place.
+  is_there = piece.all(mark => {
+    top + mark.y < @height and levels_apart(mark.pixel, @at(left + mark.x, top + mark.y)) <= 1
+  })
+
   if is_there {
     for mark in piece { @set(left + mark.x, top + mark.y, canvas.black) }
   }

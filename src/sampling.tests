@@ -2,25 +2,12 @@
 import colors
 import math { tau }
 import random
-import shading
 import vectors { vec3 }
 import ./camera { Viewpoint }
 import ./canvas { Pixel }
-import ./model { colorful_planet, difference, random_viewpoint }
+import ./measures { difference, green_light, one_level }
 import ./planet { Moon, Planet, Ring }
-
-// The green light that a pixel stands for, before gamma.
-fn green(pixel: Pixel) -> F64 { F64(shading.srgb(u32(pixel.green)).b) }
-
-// How much more light the next level has.
-fn one_level(pixel: Pixel) -> F64 {
-  green(Pixel { ..pixel, green: pixel.green + 1 }) - green(pixel)
-}
-
-// Anywhere from `low` to `high`, and as likely to be in one power of ten as in another.
-fn any_scale(edit rng: random.Rng, low: F64, high: F64) -> F64 {
-  low * (high / low).pow(rng.float())
-}
+import ./random_inputs { any_scale, colorful_planet, random_viewpoint }
 
 // Walks round a ring in small patches, and gives each patch's light to the pixel that it's in.
 fn walked(view: Scene, ring: Ring, side: Int) -> List<Pixel> {
@@ -62,9 +49,9 @@ test "at any width, opening and slope, a ring gives each pixel the light of the 
       for column in 1..side - 1 {
         // A little of the light may go to the next pixel along the ring.
         nearby = List.filled_by(9, at => expected[(row + at / 3 - 1) * side + column + at % 3 - 1])
-        leeway = 0.1 * (nearby.map(pixel => green(pixel)).max() else 0.0)
+        leeway = 0.1 * (nearby.map(pixel => green_light(pixel)).max() else 0.0)
         (drawn, wanted) = (expose(view, side, column, row).pixel, expected[row * side + column])
-        expect (green(drawn) - green(wanted)).abs() <= leeway + one_level(wanted)
+        expect (green_light(drawn) - green_light(wanted)).abs() <= leeway + one_level(wanted)
       }
     }
   }
@@ -92,7 +79,8 @@ fn compare_on_globe(spans: [(F64, F64)], tilt: F64, azimuth: F64, elevation: F64
   var shaded = 0
   for at in 0..16 * 16 {
     spot = expose(view, 16, at % 16, at / 16)
-    expect (green(spot.pixel) - green(finely(view, 16, at % 16, at / 16))).abs() <= 0.5 / 13.0
+    expect (green_light(spot.pixel) - green_light(finely(view, 16, at % 16, at / 16))).abs()
+      <= 0.5 / 13.0
     shaded += spot.eclipses.size
   }
 
@@ -169,8 +157,8 @@ test "a shadow that ends partway across nearly closed rings takes its share of e
       spot = expose(view, 16, at % 16, at / 16)
       if spot.eclipses.is_empty() { continue }
 
-      wanted = green(finely(view, 16, at % 16, at / 16))
-      error += (green(spot.pixel) - wanted).abs()
+      wanted = green_light(finely(view, 16, at % 16, at / 16))
+      error += (green_light(spot.pixel) - wanted).abs()
       total += wanted
     }
   }
@@ -202,9 +190,9 @@ test "a narrow shadow takes its share of a narrow ring, even where it runs along
     }
 
     views = [bare, Planet { ..bare, moons: [far] }].map(world => Scene(world, viewpoint, 90.0))
-    wanted = views.map(view => walked(view, ring, 32).sum(pixel => green(pixel)))
+    wanted = views.map(view => walked(view, ring, 32).sum(pixel => green_light(pixel)))
     drawn = views.map(view => {
-      List.filled_by(32 * 32, at => green(expose(view, 32, at % 32, at / 32).pixel)).sum()
+      List.filled_by(32 * 32, at => green_light(expose(view, 32, at % 32, at / 32).pixel)).sum()
     })
 
     (lost, taken) = (wanted[0] - wanted[1], drawn[0] - drawn[1])

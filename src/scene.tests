@@ -1,6 +1,8 @@
 import random
-import ./model { Model, colorful_planet, difference, random_planet, random_viewpoint }
+import ./measures { difference }
+import ./model { Model }
 import ./planet { Ring }
+import ./random_inputs { colorful_planet, random_planet, random_viewpoint }
 
 test "every shadow is where the model puts it" {
   faint_rings: List<Ring> = [

@@ -1,6 +1,6 @@
 import random
 import ./camera { Viewpoint }
-import ./model { random_viewpoint, wandering_planet }
+import ./random_inputs { random_viewpoint, wandering_planet }
 import ./sampling
 import ./span { Span }
 import ./timetable { Timetable }

@@ -1,7 +1,7 @@
 import math { tau }
 import random
-import ./model { wandering_planet }
 import ./planet { Moon, Ring }
+import ./random_inputs { wandering_planet }
 
 fn all_events(world: Planet, start: Day, end: Day) -> List<Event> {
   var table = Timetable(world, moon_eclipses(world), Span { start, end })

@@ -5,8 +5,8 @@ import ../main {
   PlanetFile, far_moon, list_for, plain, printed_days, run_on, sample, saved_picture, thin_ring,
   with_far_moon, with_thin_ring, with_tool,
 }
-import ../model { random_planet }
 import ../planet { Planet }
+import ../random_inputs { random_planet, random_rings }
 
 test "the views are spread over the year, or are of the days that were asked for" with scenarios {
   with_tool(() => {
@@ -124,7 +124,7 @@ test "any views' printed days draw the same plate again, and print the same list
   var rng = random.new(seed)
   year = (1.0 + rng.float()).round_to(rng.below(16)) * 10.0.powi(rng.below(10) - 5)
   (count, day) = (1 + rng.below(4), year * rng.float())
-  world = Planet { ..random_planet(edit rng, model.random_rings(edit rng, [0.5])), year }
+  world = Planet { ..random_planet(edit rng, random_rings(edit rng, [0.5])), year }
   options = each(
     "-n {count}",
     "-n {count} --from {day}",

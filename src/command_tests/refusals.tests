@@ -5,7 +5,8 @@ import ../main {
   BandEntry, MoonEntry, PlanetFile, RingEntry, expect_refusal, list_for, plain, run_on, sample,
   saved_picture, with_tool,
 }
-import ../model { Model, random_planet, random_viewpoint }
+import ../model { Model }
+import ../random_inputs { random_planet, random_viewpoint }
 
 test "a missing or impossible planet is refused" with scenarios {
   with_tool(() => {
