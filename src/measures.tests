@@ -23,3 +23,9 @@ pub fn is_no_brighter_than(pixel: Pixel, other: Pixel) -> Bool {
 pub fn difference(a: Rgb, b: Rgb) -> F32 {
   max((a.r - b.r).abs(), max((a.g - b.g).abs(), (a.b - b.b).abs()))
 }
+
+pub fn average_of(lights: [Rgb]) -> Rgb {
+  var total = shading.black
+  for light in lights { total += light }
+  total / F32(lights.size)
+}

@@ -257,6 +257,26 @@ pub fn Model.light(self, x: F64, y: F64) -> Light {
   light
 }
 
+const golden_ratio = 1.618033988749895
+
+// The model's light along rays that are evenly spread over a square about the middle of a pixel.
+// It's `span` pixels wide.
+pub fn Model.rays_in(
+  self,
+  field: F64,
+  side: Int,
+  at: Int,
+  count: Size,
+  span: F64 = 1.0,
+) -> List<Light> {
+  pixel_width = 2.0 * field / F64(side)
+  List.filled_by(count, ray => {
+    across = F64(at % side) + 0.5 + span * ((F64(ray) + 0.5) / F64(count) - 0.5)
+    down = F64(at / side) + 0.5 + span * ((0.5 + F64(ray) * golden_ratio).floor_mod(1.0) - 0.5)
+    @light(across * pixel_width - field, field - down * pixel_width)
+  })
+}
+
 // How much larger an eclipse's moon would have to be, for a line of sunlight to pass through the
 // caster and then the receiver. It's negative if one does.
 pub fn Model.clearance(self, eclipse: Eclipse) -> F64 {
