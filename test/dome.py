@@ -1,26 +1,15 @@
 #!/usr/bin/env python3
 """Checks the built program's dome pictures against its plates, from the least size to the most."""
 import math
-import os
-import subprocess
 
-SAMPLE = os.path.join(os.path.dirname(__file__), "..", "planets", "sideways.json")
+from program import draw, run, sample
 
-
-def run(*options, timeout=None):
-    """Returns the exit code and the printed list."""
-    command = [os.environ["PROGRAM"], SAMPLE, "-o", "out.ppm", *options]
-    result = subprocess.run(command, capture_output=True, text=True, timeout=timeout)
-    return result.returncode, result.stdout
+SAMPLE = sample("sideways.json")
 
 
-def draw(*options):
+def draw_rows(*options):
     """Returns the picture's rows."""
-    assert run(*options)[0] == 0
-    with open("out.ppm", "rb") as file:
-        magic, size, depth, pixels = file.read().split(b"\n", 3)
-    width, height = map(int, size.split())
-    assert (magic, depth, len(pixels)) == (b"P6", b"255", 3 * width * height)
+    _, width, pixels = draw(SAMPLE, *options)
     return [pixels[at : at + 3 * width] for at in range(0, len(pixels), 3 * width)]
 
 
@@ -33,7 +22,7 @@ def corner_width(size, y):
 # The globe fills this view, so the plate has no lettering in it, and the rim must be sharp.
 for size in [16, 17, 399, 480, 4096]:
     view = ["-d", "300", "--field", "0.5", "-s", str(size)]
-    dome, plate = draw(*view, "--dome"), draw(*view)
+    dome, plate = draw_rows(*view, "--dome"), draw_rows(*view)
     assert len(dome) == size and len(dome[0]) == 3 * size
 
     left = 3 * ((len(plate[0]) // 3 - size) // 2)
@@ -47,5 +36,6 @@ for size in [16, 17, 399, 480, 4096]:
 # only the night side, so a dome's search passes over the whole year, even at the largest size.
 night = ["--find", "--on", "the globe", "--follow-sun", "--azimuth", "155", "--elevation", "25"]
 night += ["--field", "0.7", "-n", "1"]
-assert run(*night)[0] == 0
-assert run(*night, "--dome", "-s", "4096", timeout=60) == (1, "Shown: 0. Passed over: 1182.\n")
+assert run(SAMPLE, *night)[0] == 0
+searched = run(SAMPLE, *night, "--dome", "-s", "4096", timeout=60)
+assert searched == (1, "Shown: 0. Passed over: 1182.\n")

@@ -1,16 +1,11 @@
 #!/usr/bin/env python3
 """Runs the built program's --find on both samples, at full size and over their whole years."""
-import os
 import re
-import subprocess
 
+from program import run, sample
 
-def run(sample, *options):
-    """Returns the exit code and the printed list. No search may take over a minute."""
-    planet = os.path.join(os.path.dirname(__file__), "..", "planets", sample)
-    command = [os.environ["PROGRAM"], planet, "-o", "plate.ppm", *options]
-    result = subprocess.run(command, capture_output=True, text=True, timeout=60)
-    return result.returncode, result.stdout
+# No run may take over a minute.
+LIMIT = 60
 
 
 def views(listing):
@@ -18,13 +13,16 @@ def views(listing):
     return re.sub(r"  Found: .*\n|\nShown: .*\n", "", listing)
 
 
-for sample, eclipse_count in [("saturn.json", 827), ("sideways.json", 6966)]:
+for name, eclipse_count in [("saturn.json", 827), ("sideways.json", 6966)]:
+    planet = sample(name)
+
     # Nothing can be seen in the middle of the night side, so the whole year is passed over.
     night = ["--follow-sun", "--azimuth", "180", "--elevation", "0", "--field", "0.5"]
-    assert run(sample, "--find", *night) == (1, f"Shown: 0. Passed over: {eclipse_count}.\n")
+    searched = run(planet, "--find", *night, timeout=LIMIT)
+    assert searched == (1, f"Shown: 0. Passed over: {eclipse_count}.\n")
 
     # Each of a dozen views lists the eclipse that it's named for.
-    code, listing = run(sample, "--find")
+    code, listing = run(planet, "--find", timeout=LIMIT)
     *captions, counts = listing.split("\n\n")
     assert code == 0 and len(captions) == 12 and counts.startswith("Shown: 12. "), listing
     for caption in captions:
@@ -32,4 +30,4 @@ for sample, eclipse_count in [("saturn.json", 827), ("sideways.json", 6966)]:
 
     # Their printed days give the same shadows again, to the pixel.
     days = [f"--day={day}" for day in re.findall(r"Day ([\d.]+):", listing)]
-    assert views(run(sample, *days)[1]) == views(listing)
+    assert views(run(planet, *days, timeout=LIMIT)[1]) == views(listing)

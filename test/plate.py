@@ -1,22 +1,16 @@
 #!/usr/bin/env python3
 """Checks the built program's list and its plate against each other, at full size."""
 import json
-import os
 import re
-import subprocess
+
+from program import draw, sample
 
 
-def draw(planet, *options):
-    """Returns the printed list, and the plate's width and pixels."""
+def write_planet(**fields):
+    """Returns the path of a planet with these fields, and a year of 360 days."""
     with open("planet.json", "w") as file:
-        json.dump({"name": "P", "year": 360, **planet}, file)
-    command = [os.environ["PROGRAM"], "planet.json", "-o", "plate.ppm", *options]
-    listing = subprocess.run(command, check=True, capture_output=True, text=True).stdout
-    with open("plate.ppm", "rb") as file:
-        magic, size, depth, pixels = file.read().split(b"\n", 3)
-    width, height = map(int, size.split())
-    assert (magic, depth, len(pixels)) == (b"P6", b"255", 3 * width * height)
-    return listing, width, pixels
+        json.dump({"name": "P", "year": 360, **fields}, file)
+    return "planet.json"
 
 
 def changed_pixels(one, other, width):
@@ -29,27 +23,26 @@ def changed_pixels(one, other, width):
 # A moon that's out of the view changes just as many pixels as its eclipse is said to.
 moon = {"name": "Far", "radius": 0.1, "orbit": 30, "period": 9}
 view = ["-d", "0", "--field", "1.5"]
-_, width, bare = draw({"tilt": 98}, *view)
-listing, _, shaded = draw({"tilt": 98, "moons": [moon]}, *view)
+_, width, bare = draw(write_planet(tilt=98), *view)
+listing, _, shaded = draw(write_planet(tilt=98, moons=[moon]), *view)
 count = int(re.search(r"Shadow of Far on the globe \(([\d,]+) pixels", listing)[1].replace(",", ""))
 assert count == changed_pixels(bare, shaded, width) > 0
 
 # Edge-on rings change no pixel, and the globe is still there.
 ring = {"inner": 1, "outer": 2, "opacity": 1}
 view = ["-d", "0", "--field", "2.2", "--azimuth", "0", "--elevation", "0"]
-_, width, bare = draw({"tilt": 45}, *view)
-listing, _, ringed = draw({"tilt": 45, "rings": [ring]}, *view)
+_, width, bare = draw(write_planet(tilt=45), *view)
+listing, _, ringed = draw(write_planet(tilt=45, rings=[ring]), *view)
 assert "Rings: edge-on" in listing and changed_pixels(bare, ringed, width) == 0
 assert changed_pixels(ringed, bytes(len(ringed)), width) > 35_000
 
 # From the Sun, the samples show only the shadows of their translucent rings.
-for sample, shaded_views in [("saturn.json", 10), ("sideways.json", 4)]:
-    with open(os.path.join(os.path.dirname(__file__), "..", "planets", sample)) as file:
-        listing = draw(json.load(file), "--follow-sun", "--azimuth", "0", "--elevation", "0")[0]
+for name, shaded_views in [("saturn.json", 10), ("sideways.json", 4)]:
+    listing = draw(sample(name), "--follow-sun", "--azimuth", "0", "--elevation", "0")[0]
     assert set(re.findall(r"Shadow of (.+?) on", listing)) == {"the rings"}, listing
     assert listing.count("Shadow of the rings on the globe") == shaded_views, listing
 
 # The largest view, and the most views.
-planet = {"tilt": 98, "rings": [ring], "moons": [moon]}
+planet = write_planet(tilt=98, rings=[ring], moons=[moon])
 assert draw(planet, "-d", "30", "-s", "4096")[1] == 4096
 assert draw(planet, "-n", "1000", "-s", "16")[0].count("Day ") == 1000
