@@ -1,32 +1,46 @@
 # Seasons of a Ringed Planet
 
-Draws a tilted, banded planet through its year, with translucent rings, moons and the shadows that they cast on one another. It saves a captioned plate of views as a PPM picture, and prints the eclipses that can be seen in each.
+This command is for a planetarium presenter who wants to show what seasons mean on a tilted planet, even one that lies on its side. You describe the planet's tilt, cloud bands, rings and moons in a small file. The command draws it through its year, with all the shadows that the globe, the rings and the moons cast on one another. It saves a *plate*, which is one PPM picture with a grid of captioned views, and it prints the eclipses that can be seen in each view.
 
-Build it with `stet build -o tmp/seasons`, and then try:
+## Drawing a plate round the year
+Run these two commands in this folder. The first builds the program, and the second draws a sample planet four times in its year.
 
-    # Twelve views of a planet that lies on its side, from a fixed point in space.
-    tmp/seasons planets/sideways.json -o plate.ppm
+    stet build -o tmp/seasons
+    tmp/seasons planets/sideways.json -o plate.ppm --views 4
 
-    # Saturn from near the Sun, with its rings opening and closing.
+The second saves plate.ppm, and prints the captions:
+
+    1. Northern spring equinox
+      Day 0: Sun over the equator
+      Rings: edge-on to the Sun, so dark
+      * Shadow of Iris on the globe (105 pixels)
+
+    2. Northern summer solstice
+      Day 900: Sun over 82°N, never sets beyond 8°N
+      Rings: lit face
+      * Shadow of Ember on the rings (180 pixels)
+
+    3. Northern autumn equinox
+      Day 1800: Sun over the equator
+      Rings: edge-on to the Sun, so dark
+      No eclipse is visible
+
+    4. Northern winter solstice
+      Day 2700: Sun over 82°S, never sets beyond 8°S
+      Rings: unlit face
+      * Shadow of Ember on the rings (153 pixels)
+
+Each line with a star is an eclipse, and says how many pixels of the view its shadow darkens. Iris and Ember are this planet's moons. Without `--views`, a plate has twelve views. You can also choose the viewpoint, the days and the size:
+
+    # This shows Saturn from near the Sun, with its rings opening and closing.
     tmp/seasons planets/saturn.json -o saturn.ppm --follow-sun --azimuth 25 --elevation 0
 
-    # One day, large enough to project.
+    # This shows one day, large enough to project.
     tmp/seasons planets/sideways.json -o day.ppm --day 300 --size 1080
-
-The last one prints:
-
-    1. Northern spring
-      Day 300: Sun over 29.7°N, never sets beyond 60.3°N
-      Rings: lit face
-      * Shadow of Ember on the globe (1,419 pixels)
-      * Shadow of the rings on the globe (8,405 pixels)
-      * Shadow of the globe on the rings (8,305 pixels)
 
 `--help` lists the options. The viewer is fixed in space unless you give `--follow-sun`, and `--day` can't go with `--views`, `--find`, `--from` or `--to`. With `--azimuth 0 --elevation 0`, any planet's rings are exactly edge-on. The exit code is 1 if `--find` has nothing to show, 2 for a bad planet or option, and 3 if the plate or the list couldn't be written.
 
 Each view is of exactly the day in its caption, so giving that to `--day` draws it again. A day that you give is printed in full. Those of views spread round the year are rounded to four decimals, except at a whole number of quarter years, which stays an exact equinox or solstice.
-
-The default view takes in all of the rings, and draws no dot for a globe that's too small to show. The globe can round to black if the rings reach more than about 25 radii for each pixel of `--size`, which is 12,000 radii by default, or if it's flattened to less than a thirteenth of a pixel. An edge-on view is then empty. `--field` gives a closer view.
 
 ## Finding the moons' eclipses
 The views are spread evenly over a span, from `--from DAY` (default 0) to `--to DAY` (default a year later, and at most 1,000,000). With `--find`, the command chooses days in the span that show eclipses of or by moons. `--of` keeps one caster and `--on` one receiver, named exactly as in the captions.
@@ -51,7 +65,7 @@ That prints:
 - `--find` refuses a planet that has any moon whose `period` is under 0.001 day, whatever `--of` and `--on` say. Without `--find`, it's drawn.
 - With `--find`, `--from` or `--to`, every view's day is rounded to four decimals, even at a quarter year.
 
-On four cores, a dozen on either sample take about a second. Passing over a sample's whole year takes a second too, or up to 20 with a very large `--size` or `--field`. A search may take minutes when the rings are within a millionth of a degree of edge-on, but not exactly so: 6 seconds at the default size, 24 at 1080 and two minutes at 2886.
+On four cores, a dozen on either sample take about a second. Passing over a sample's whole year takes a second too, or up to 20 with a very large `--size` or `--field`.
 
 ## One round picture for a dome
 `--dome` saves one view alone, exactly `--size` pixels wide and high, as a circle that touches all four sides. It has black corners, a sharp rim and no lettering. The caption is printed as usual.
@@ -80,57 +94,24 @@ A planet is a JSON file, like those in planets/. Lengths are in the planet's equ
 ## Limits
 - `--find` may not notice a break of less than a millionth of a day in an eclipse. It doesn't refuse a very short year, and with one of about a millionth of a day it can join many eclipses into one.
 - Two moons that exactly touch each other may be drawn or refused.
+- A search may take minutes when the rings are within a millionth of a degree of edge-on, but not exactly so: 6 seconds at the default size, 24 at 1080 and two minutes at 2886.
+- The default view takes in all of the rings, and draws no dot for a globe that's too small to show. The globe can round to black if the rings reach more than about 25 radii for each pixel of `--size`, which is 12,000 radii by default, or if it's flattened to less than a thirteenth of a pixel. An edge-on view is then empty. `--field` gives a closer view.
 
 ## How sure it is
-The proofs are about runs that finish, and they don't reach the geometry or the amounts of light. Those are tested against a separate model, in src/model.tests, on drawn planets, days and viewpoints. It shares only the clouds' waves and streaks, and the ringlets, with the program.
+`stet prove` proves some rules for every planet and every choice of options, in any run that finishes. `stet test --scripts` tests the rest on examples.
 
-A pixel *counts toward* an eclipse when the program finds that the shadow shows there. Those are the pixels that a caption counts. Where a rule is proved of one *step*, it's only tested that the rest of the program gives that step the right things and keeps its answer.
+These rules are proved:
+- For a viewer who is fixed in space, the line of sight, the scale and the planet's shape, bands and rings are the same on every day, so the axis can't turn.
+- A caption lists just the eclipses that the program found in the pixels of its own view, each once. The picture that's saved and the captions that are printed come from the same views.
+- `--find` names an eclipse only if that view lists it too, and it never searches a planet with a moon whose period is under 0.001 day.
+- A dome picture is one view of the size that you gave. It's pure black outside its circle and the same as the square view inside it, and it lists no shadow that's only in the corners.
+- The checks on a planet's file let through no ring that's inside the globe, no rings that overlap and no moon that touches the globe.
+- A run changes no file except by saving `--out` once, after finding that it isn't the planet's file. A run that's refused or has nothing to show saves nothing.
 
-**The axis**
-- Proved: a viewer who is fixed in space has exactly the same line of sight, scale, globe, bands and rings on every day, and the same places for N and S. The axis on the small map doesn't depend on the day, even with `--follow-sun`.
-- Only tested: that the axis has the tilt that was asked for, that it stays put in the views with `--follow-sun`, and that the pixels, the letters and the map are drawn where the model has them.
-
-**The clouds**
-- Proved: the step that lets later bands cover earlier ones leaves no two that overlap.
-- Only tested: each place blends the colors that were given to the latitudes near it, and no other. Two descriptions that give every latitude the same color draw the same globe, to within one level.
-
-**A caption's day and Sun**
-- Only tested: that a printed day reads back as the day that was drawn, so that `--day` gives the same view, season and shadows, and that a view at a quarter of the year is an equinox or a solstice.
-- Only tested: the latitudes are right to a tenth, and a caption never puts the Sun over 0° or says "beyond 90°".
-
-**The list of eclipses**
-- Proved: a view's eclipses are just those that a pixel of its picture counts toward, each once and with the right number of pixels.
-- Proved: the step that finishes a pixel counts it toward each shadow that changes its color, going by the light that was recorded as lost. Where shadows only change it together, it counts one of them. It counts no others.
-- Proved: a view's caption has one line for each of its eclipses and for no other, and says "No eclipse is visible" just when there's none. A run that succeeds prints those captions in order, then the counts if it had `--find`, and nothing else. The plate or the dome picture is made from the same views, which are of the planet that was read, at the size that was given. The step that sets a caption for the plate leaves out no entry.
-- Only tested: the wording of a line, including its names and numbers, turning light into a color, and working out the days and the viewpoint from the options. So is laying out the plate: long lines lose no letters, each view has its own caption, labels and map, and those cover nothing in it.
-- Only tested: a pixel counts toward an eclipse only if the model sees that shadow within a sixth of a pixel of it. On the planets that are tried, it does count if the model's shadow covers a seventh of it and darkens it by two levels, though a sliver that size can be missed on others. A moon that's out of the view changes no pixel that doesn't count toward its eclipse.
-
-**Finding eclipses**
-- Proved: a view is named for an eclipse only if a pixel of its own picture counts toward that eclipse, so that it's listed there too. The name goes right under the title. The step that searches shows no more than it was asked for, and uses no day on which it finds that moons overlap.
-- Proved: the step that chooses an eclipse's moment tries the five in order, and takes the first that passes its check. That check traces only the pixels where the shadow could be. It's only tested that the five days are right, that the check misses nothing that the whole picture lists, and that the count of those passed over is right.
-- Proved: the step that times one body's eclipses of another only moves forward, so each starts no earlier than the last one ended.
-- Proved: no planet is searched that has a moon whose period is under 0.001 day, and the step that checks the periods refuses no other.
-- Only tested: that no eclipse is missed, split or taken twice, their order, and `--of` and `--on`. Starts and ends are checked against the model to a millionth of a day, and the search against one in even steps. That includes tiny moons, grazing shadows, and moons that pass through the rings or each other.
-
-**The dome picture**
-- Proved: the file that's saved is a PPM of one view, `--size` pixels wide and high, and has nothing else. Every pixel whose center is more than half the size from the picture's center is pure black. Every other is the same as in the square view that a plate is made from.
-- Proved: its caption lists an eclipse, and a search names one, only if a pixel in the circle counts toward it. No pixel outside the circle is counted.
-- Only tested: that a saved plate has those same pixels, that a search misses no shadow in the circle, and the reason that's given for refusing several views.
-
-**Shadows**
-- Proved: when the Sun is straight behind the viewer, the step that traces a line of sight records no shadow cast by the globe or by a moon.
-- Only tested: that the right viewpoints count as being there, and that a whole view from there lists a translucent ring's shadow and no other.
-- Only tested: shadows fall where the model puts them, along 400,000 lines of sight. Along 200,000 more, each gets as much light as the model gives it, and each shadow takes as much. Whole pixels are within a level of the model's, or by an edge, within a quarter of its contrast.
-- Only tested: a moon's shadow that's narrower than a pixel takes the model's light from each pixel, to within a level and a quarter of that light. A globe or a moon that's smaller than a pixel is within two levels of the model's.
-- Only tested: an opaque ring lets no sunlight through, and the shadow of a moon or of edge-on rings makes no pixel brighter.
-
-**The rings**
-- Proved: when they're edge-on to the viewer, the step that draws them adds no light and hides nothing. A line of sight then records shadows only on the solid body that it meets, and gets no light if it meets none.
-- Only tested: that the right viewpoints count as edge-on, and that the picture is then that of a planet without rings, except in their shadow.
-- Only tested: the unlit face is never drawn brighter than the lit one, and has no sunlight if the ring is opaque. Nearly closed rings make a line and not a row of dots.
-- Only tested: a ring that's narrower than a pixel gives each pixel the light of the part that's in it, at any opening, to within one level and a tenth of the ring's light nearby. Narrow rings and their shadows are even lines across the globe too.
-
-**Your planet and your files**
-- Checked at run time: the planet and the options, as they're read. It's proved that those checks let through no ring that's inside the globe, no moon that's inside it or touches it, and no rings that overlap. That a moon's least gap is just a billionth, the other limits, that moons which overlap in a view are refused, the reasons that are given, and that a good planet is accepted are only tested.
-- Proved: a run changes no file except by one save of `--out`, after finding that it isn't the planet's file. A run that's refused or has nothing to show saves nothing, and one that succeeds has saved its plate or dome picture.
-- Only tested: that a crash, a power cut or a failing disk during that save leaves the old plate or the new one.
+These are only tested:
+- The axis has the tilt that you gave, every shadow is where the Sun would put it, and each pixel has the right color and the right shadows. The tests compare random planets with a separate, slow model, and allow small errors at edges. A shadow that's only a sliver of a pixel can be missed.
+- No shadow makes anything brighter, and the rings' unlit face is never brighter than the lit one. Edge-on rings leave no stray pixels, and narrow rings are unbroken lines.
+- `--find` misses no eclipse, takes none twice, and gets their times and their order right.
+- The days and the viewpoint are those that you asked for, and a printed day draws the same view again. The captions' words and numbers are right, and the plate's lettering covers nothing.
+- A good planet is accepted, and a bad planet or option is refused with the reason.
+- A crash, a power cut or a failing disk during the save leaves the old picture or the new one.
