@@ -38,11 +38,7 @@ fn left_in_sight(given: [Band]) -> List<Band> {
   claim go_north(result)
 
   var bands = List<Band>()
-  for band in given {
-    invariant go_north(bands)
-
-    cover(edit bands, band)
-  }
+  for band in given { cover(edit bands, band) }
 
   bands
 }
